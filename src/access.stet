@@ -1,0 +1,73 @@
+// Who is calling, and which tables they may change. Everyone with an account reads the whole study.
+// A statement takes each table from one of these functions, so a handler can't skip the role.
+
+import json { Json }
+import keys
+import sql { Row }
+import server/auth
+import server/http { SignedIn, Staff }
+import server/row_ids { Id }
+import server/tables
+import server/verbs
+
+// ## Callers
+
+// In order of rank, since the library knows a role by its number.
+pub type Role = volunteer | researcher | admin
+pub Role is Json
+pub Role is Row
+
+// A researcher or an admin.
+pub check Researcher {}
+
+pub Researcher is verbs.Caller<Text> {
+  checks = ["researcher"]
+  role = Int(Role.researcher)
+  fn admit(take _by: SignedIn<Text>, _given: (), edit _tx: verbs.NoDatabase) -> Researcher {
+    Researcher {}
+  }
+}
+
+// The first migration adds this account, which is an admin's.
+const admin_id: Str = "1"
+
+data TokenOwner is Row { id: Int, role: Role }
+
+// The admin's token is a setting. Every other is stored, as its hash.
+pub fn sign_in(request: http.SignInRequest, admin_token: keys.Key) -> auth.SignIn<Text> {
+  proof = auth.verify_key("ADMIN_TOKEN", request.bearer(), admin_token) catch e {
+    return auth.key_unavailable(e)
+  }
+
+  if proof is not none {
+    return auth.by_proof_lookup(proof, _ => :found(copy admin_id, Int(Role.admin)))
+  }
+
+  auth.by_hash(request.bearer(), hash => {
+    owner = Accounts.whole().find_by_token<TokenOwner>("token_hash", hash) else return :unknown
+    :found("{owner.id}", Int(owner.role))
+  })
+}
+
+// ## Tables
+
+pub type Accounts {}
+
+Accounts is tables.OfMember {
+  name = "account"
+  member_column = "id"
+}
+
+pub fn accounts_for_staff(staff: Staff<Text>) -> sql.Writable<Accounts, sql.Everyone> {
+  Accounts.whole().for_staff(staff)
+}
+
+pub type Censuses {}
+Censuses is tables.Shared { name = "census" }
+
+pub Censuses is row_ids.Table {
+  Key = Int
+  fn column() -> row_ids.Column { Censuses.whole().ids_in("id") }
+}
+
+pub fn censuses_to_change(_: Researcher) -> sql.Writable<Censuses, sql.Everyone> { Censuses.rows() }

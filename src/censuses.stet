@@ -1,0 +1,30 @@
+// A census is one count, taken on one night. Only researchers add them, because a census that was
+// entered twice would let one person appear in both copies.
+import error
+import json { Json }
+import sql { Row }
+import time { Date }
+import unicode
+import server/db { Tx }
+import server/http { Created }
+import server/row_ids { Id }
+import server/verbs { Verbs }
+import ./access { Censuses, Researcher }
+import ./fields { Name, RecordDate }
+
+pub fn add_routes(edit router: http.Router<Text>) { router.change("POST /censuses", add_census) }
+
+pub data Census is Json, Row { id: Id<Censuses>, name: Text, date: Date }
+
+data NewCensus is Json { name: Name, date: RecordDate }
+
+fn add_census(researcher: Researcher, edit tx: Tx, new: NewCensus) -> Created<Census> {
+  Created(
+    tx.execute_one<Census>("""
+      insert into {access.censuses_to_change(researcher)} (name, name_key, date)
+      values ({new.name}, {unicode.name_key(new.name)}, {new.date})
+      on conflict (name_key) do nothing returning *
+      """)
+      else fail error.conflict("A census already has that name.", code: "name_taken")
+  )
+}

@@ -1,0 +1,10 @@
+// The values that several routes read from a request, with their limits.
+import time { Date }
+import unicode
+
+// The name of a person, a census or a place, or an archive's reference.
+pub type Name = Text
+  where it.char_count() <= 200 and not unicode.trim(it).is_empty(), "must have 1 to 200 characters"
+
+// A Date may be in the year 0, which the calendar and Postgres don't have.
+pub type RecordDate = Date where it.year >= 1, "must be in the year 1 or later"

@@ -1,0 +1,48 @@
+// What the routes' tests share. They run the real server beside an empty database, on a simulated
+// network and clock.
+import json
+import keys { FakeKeys }
+import server/db { Schema }
+import server/scenarios { Reply, TestClient, as_user }
+import server/test_db
+import ./database
+import ./main
+
+const admin_token: Str = "the admin's token for tests"
+
+// The test database accepts any client, so its password is empty.
+pub fn test_keys() -> FakeKeys {
+  FakeKeys.with_keys([("DATABASE_URL", "".bytes), ("ADMIN_TOKEN", admin_token.bytes)])
+}
+
+pub fn with_server(scene: fn()) { test_db.run(main.main, database.Migrations.steps, scene) }
+
+fn with_token(name: Str, token: Str) -> TestClient {
+  as_user(name).with_header("authorization", "Bearer {token}")
+}
+
+pub fn admin() -> TestClient { with_token("admin", admin_token) }
+
+fn add_account(name: Str, role: Str) -> TestClient {
+  id = created(
+    admin().post("/accounts", json.object().put("name", name).put("role", role).finish())
+  )
+  with_token(name, admin().post("/accounts/{id}/token", "").text_at("token"))
+}
+
+pub fn volunteer(name: Str = "vera") -> TestClient { add_account(name, "volunteer") }
+pub fn researcher(name: Str = "rhys") -> TestClient { add_account(name, "researcher") }
+
+// Returns the id of what a request has added.
+pub fn created(reply: Reply) -> Int {
+  expect reply.status() == 201
+  reply.int_at("id")
+}
+
+pub fn is_conflict(reply: Reply, code: Str) -> Bool {
+  reply.status() == 409 and reply.text_at("code") == code
+}
+
+pub fn census_body(name: Str, date: Str) -> Text {
+  json.object().put("name", name).put("date", date).finish()
+}
