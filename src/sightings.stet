@@ -22,6 +22,10 @@ pub spec fn BirthRange.includes(self, year: Int) -> Bool {
   (@earliest else year) <= year <= (@latest else year)
 }
 
+pub fn BirthRange.is_empty(self) -> Bool {
+  @earliest is some(earliest) and @latest is some(latest) and earliest > latest
+}
+
 pub spec fn Age.could_be(self, true_age: Int) -> Bool {
   true_age >= 0 and (true_age - @years).abs() <= @margin
 }

@@ -1,0 +1,134 @@
+// Decides whether some mentions could all be one person, and if not, which of them clash.
+import json { Json }
+import time { Date }
+import ./sightings { Sighting }
+
+// ## The rules
+
+spec fn is_once_in_each_census(group: [Sighting]) -> Bool {
+  every j in 0..group.size {
+    every i in 0..j {
+      not (group[i].occasion is :census(_) and group[i].occasion == group[j].occasion)
+    }
+  }
+}
+
+spec fn is_never_after_burial(group: [Sighting]) -> Bool {
+  every burial in group {
+    if burial.occasion is :burial {
+      every other in group { other.date <= burial.date }
+    }
+  }
+}
+
+spec fn has_a_birth_year(group: [Sighting]) -> Bool {
+  any year: Int {
+    every sighting in group { sighting.allows(year) }
+  }
+}
+
+spec fn could_be_one_person(group: [Sighting]) -> Bool {
+  is_once_in_each_census(group) and is_never_after_burial(group) and has_a_birth_year(group)
+}
+
+// ## Clashes
+
+pub type Reason = same_census | buried_twice | alive_after_burial | no_common_birth_year
+pub Reason is Json
+
+// Two mentions that can't be one person, by their positions in the list that was tested.
+pub data Clash { reason: Reason, first: Size, second: Size }
+
+fn is_same_census(a: Sighting, b: Sighting) -> Bool {
+  a.occasion is :census(_) and a.occasion == b.occasion
+}
+
+// Documents have no time of day, so one from the day of the burial may have come before it.
+fn is_buried_before(a: Sighting, b: Sighting) -> Bool { a.occasion is :burial and a.date < b.date }
+
+// Returns the first reason that applies, or none if the two could be one person.
+pub fn reason_against(a: Sighting, b: Sighting) -> Reason? {
+  if is_same_census(a, b) { return :same_census }
+  if is_buried_before(a, b) or is_buried_before(b, a) {
+    return if a.occasion == b.occasion { :buried_twice } else { :alive_after_burial }
+  }
+
+  if a.births().overlap(b.births()).is_empty() { :no_common_birth_year } else { none }
+}
+
+spec fn has_no_clash(group: [Sighting]) -> Bool {
+  every j in 0..group.size {
+    every i in 0..j { reason_against(group[i], group[j]) is none }
+  }
+}
+
+// If each two ranges overlap, they all do, since each has the last year of the one that ends first.
+proof fn pairs_are_enough(group: [Sighting]) {
+  require has_no_clash(group)
+  claim has_a_birth_year(group)
+
+  if group.find_min_by(sighting => sighting.births().latest else 0) is some(first_to_end) {
+    year = group[first_to_end].births().latest else 0
+    prove every i in 0..group.size { group[i].allows(year) }
+  }
+}
+
+fn clashes_in(group: [Sighting]) -> List<Clash> {
+  claim result.is_empty() == has_no_clash(group)
+  claim every clash in result {
+    clash.first < clash.second < group.size
+      and reason_against(group[clash.first], group[clash.second]) == some(clash.reason)
+  }
+
+  var clashes = List<Clash>()
+  for second in 0..group.size {
+    for first in 0..second {
+      if reason_against(group[first], group[second]) is some(reason) {
+        clashes.push(Clash { reason, first, second })
+      }
+    }
+  }
+
+  clashes
+}
+
+// ## Groupings
+
+// Mentions that could all be one person. Only this module can make one.
+pub type Grouping { pub readonly members: List<Sighting> }
+  claim could_be_one_person(@members)
+
+pub type Verdict = fits(Grouping) | clashes(List<Clash>)
+
+pub fn judge(group: [Sighting]) -> Verdict {
+  claim (result is :fits(_)) == could_be_one_person(group)
+  claim if result is :fits(grouping) { grouping.members == group }
+
+  // A refusal names at least one pair, and only pairs that really can't be one person.
+  claim if result is :clashes(clashes) {
+    not clashes.is_empty() and every clash in clashes {
+      clash.first < clash.second < group.size
+        and not could_be_one_person([group[clash.first], group[clash.second]])
+    }
+  }
+
+  clashes = clashes_in(group)
+  if not clashes.is_empty() { return :clashes(clashes) }
+  proof pairs_are_enough(group)
+  :fits(Grouping { members: copy group })
+}
+
+// The truthful records of one real life are never refused, whichever order they come in.
+pub proof fn a_real_life_fits(group: [Sighting], born: Date, buried: Date) {
+  require is_once_in_each_census(group)
+  require every sighting in group {
+    sightings.is_true_of(sighting, born)
+      and if sighting.occasion is :burial {
+        sighting.date == buried
+      } else {
+        sighting.date <= buried
+      }
+  }
+
+  claim judge(group) is :fits(_)
+}
