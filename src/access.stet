@@ -49,6 +49,10 @@ pub fn sign_in(request: http.SignInRequest, admin_token: keys.Key) -> auth.SignI
   })
 }
 
+pub fn account_id(caller: SignedIn<Text>) -> Int {
+  caller.id.to_int() else panic("sign_in gives an account's number as its id")
+}
+
 // ## Tables
 
 pub type Accounts {}
@@ -70,4 +74,20 @@ pub Censuses is row_ids.Table {
   fn column() -> row_ids.Column { Censuses.whole().ids_in("id") }
 }
 
+pub fn censuses() -> sql.Rows<Censuses> { Censuses.rows().read_only() }
+
 pub fn censuses_to_change(_: Researcher) -> sql.Writable<Censuses, sql.Everyone> { Censuses.rows() }
+
+pub type Documents {}
+Documents is tables.Shared { name = "document" }
+
+pub Documents is row_ids.Table {
+  Key = Int
+  fn column() -> row_ids.Column { Documents.whole().ids_in("id") }
+}
+
+pub fn documents() -> sql.Rows<Documents> { Documents.rows().read_only() }
+
+pub fn own_documents(caller: SignedIn<Text>) -> sql.Writable<Documents, sql.Everyone> {
+  Documents.rows().restrict_to("added_by = {account_id(caller)}")
+}

@@ -5,16 +5,23 @@ import json { Json }
 import sql { Row }
 import time { Date }
 import unicode
-import server/db { Tx }
-import server/http { Created }
+import server/db { Page, Tx }
+import server/http { Created, SignedIn }
 import server/row_ids { Id }
 import server/verbs { Verbs }
 import ./access { Censuses, Researcher }
-import ./fields { Name, RecordDate }
+import ./fields { Name, Paging, RecordDate }
 
-pub fn add_routes(edit router: http.Router<Text>) { router.change("POST /censuses", add_census) }
+pub fn add_routes(edit router: http.Router<Text>) {
+  router.read("GET /censuses", list_censuses)
+  router.change("POST /censuses", add_census)
+}
 
 pub data Census is Json, Row { id: Id<Censuses>, name: Text, date: Date }
+
+fn list_censuses(_: SignedIn<Text>, paging: Paging) -> Page<Census> {
+  db.page<Census>(access.censuses(), "id", paging.page())
+}
 
 data NewCensus is Json { name: Name, date: RecordDate }
 

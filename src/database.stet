@@ -33,5 +33,22 @@ pub Migrations is db.Schema {
           date date not null)
         """,
     ),
+    db.step(
+      "create_document",
+      """
+        alter table census add unique (id, date);
+        create table document (
+          id bigserial primary key,
+          kind text not null check (kind in ('census', 'baptism', 'burial')),
+          title text not null,
+          title_key text not null unique,
+          place text not null,
+          date date not null,
+          census_id bigint check ((census_id is not null) = (kind = 'census')),
+          added_by bigint not null references account,
+          foreign key (census_id, date) references census (id, date));
+        create index document_by_census on document (census_id, id)
+        """,
+    ),
   ]
 }

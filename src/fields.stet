@@ -1,6 +1,7 @@
 // The values that several routes read from a request, with their limits.
 import time { Date }
 import unicode
+import server/owned
 
 // The name of a person, a census or a place, or an archive's reference.
 pub type Name = Text
@@ -8,3 +9,6 @@ pub type Name = Text
 
 // A Date may be in the year 0, which the calendar and Postgres don't have.
 pub type RecordDate = Date where it.year >= 1, "must be in the year 1 or later"
+
+// A list's `after` and `limit`, from the query string.
+pub type Paging = owned.Wanted<100>

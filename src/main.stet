@@ -12,10 +12,12 @@ import ./access { Role }
 import ./accounts
 import ./censuses
 import ./database
+import ./documents
 
 fn add_routes(edit router: http.Router<Text>) {
   accounts.add_routes(edit router)
   censuses.add_routes(edit router)
+  documents.add_routes(edit router)
   router.health("/healthz", () => true)
 }
 

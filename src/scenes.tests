@@ -46,3 +46,25 @@ pub fn is_conflict(reply: Reply, code: Str) -> Bool {
 pub fn census_body(name: Str, date: Str) -> Text {
   json.object().put("name", name).put("date", date).finish()
 }
+
+pub fn census(by: TestClient, date: Str) -> Int {
+  created(by.post("/censuses", census_body("Census of {date}", date)))
+}
+
+pub fn page_body(title: Str, census_id: Int) -> Text {
+  json.object()
+    .put("kind", "census")
+    .put("title", title)
+    .put("place", "Alderby")
+    .put("census_id", census_id)
+    .finish()
+}
+
+pub fn entry_body(kind: Str, title: Str, date: Str) -> Text {
+  json.object()
+    .put("kind", kind)
+    .put("title", title)
+    .put("place", "Alderby")
+    .put("date", date)
+    .finish()
+}

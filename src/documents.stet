@@ -1,0 +1,79 @@
+// A document is a page of a census, or the record of a day's baptisms or burials.
+import error
+import json { Json }
+import sql { Row }
+import time { Date }
+import unicode
+import server/db { Page, Tx }
+import server/http { Created, SignedIn }
+import server/row_ids { Id }
+import server/verbs { Verbs }
+import ./access { Documents }
+import ./censuses { Census }
+import ./fields { Name, Paging, RecordDate }
+
+pub fn add_routes(edit router: http.Router<Text>) {
+  router.read("GET /documents", list_documents)
+  router.read("GET /documents/:id", show_document)
+  router.change("POST /documents", add_document)
+}
+
+pub type Kind = census | baptism | burial
+pub Kind is Json
+pub Kind is Row
+
+pub data Document {
+  id: Id<Documents>,
+  kind: Kind,
+  title: Text,
+  place: Text,
+  date: Date,
+  census_id: Int?,
+}
+
+pub Document is Json { writes_null = true }
+pub Document is Row
+
+data Filter is http.Query { census_id: Int? = none }
+
+fn list_documents(_: SignedIn<Text>, filter: Filter, paging: Paging) -> Page<Document> {
+  var rows = access.documents()
+  if filter.census_id is some(census_id) { rows = rows.where("census_id = {census_id}") }
+  db.page<Document>(rows, "id", paging.page())
+}
+
+fn show_document(_: SignedIn<Text>, id: Int) -> Document {
+  error.found(db.find<Document>(access.documents(), id))
+}
+
+type NewDocument = census(CensusPage) | baptism(RegisterEntry) | burial(RegisterEntry)
+NewDocument is Json { tag = :member("kind") }
+
+// It has no date of its own, since every page of a census is about the same night.
+data CensusPage { title: Name, place: Name, census_id: Int }
+data RegisterEntry { title: Name, place: Name, date: RecordDate }
+
+fn add_document(caller: SignedIn<Text>, edit tx: Tx, new: NewDocument) -> Created<Document> {
+  (kind, entry, census_id): (Kind, RegisterEntry, Int?) = match new {
+    :census(page) => (:census, dated(edit tx, page), page.census_id)
+    :baptism(entry) => (:baptism, entry, none)
+    :burial(entry) => (:burial, entry, none)
+  }
+
+  Created(
+    tx.execute_one<Document>("""
+      insert into {access.own_documents(caller)}
+        (kind, title, title_key, place, date, census_id, added_by)
+      values ({kind}, {entry.title}, {unicode.name_key(entry.title)}, {entry.place}, {entry.date},
+        {census_id}, {access.account_id(caller)})
+      on conflict (title_key) do nothing returning *
+      """)
+      else fail error.conflict("A document already has that title.", code: "title_taken")
+  )
+}
+
+fn dated(edit tx: Tx, page: CensusPage) -> RegisterEntry {
+  census = tx.find<Census>(access.censuses(), page.census_id)
+    else fail error.not_found("There's no census {page.census_id}.")
+  RegisterEntry { title: page.title, place: page.place, date: census.date }
+}
