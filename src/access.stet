@@ -91,3 +91,40 @@ pub fn documents() -> sql.Rows<Documents> { Documents.rows().read_only() }
 pub fn own_documents(caller: SignedIn<Text>) -> sql.Writable<Documents, sql.Everyone> {
   Documents.rows().restrict_to("added_by = {account_id(caller)}")
 }
+
+pub type Mentions {}
+Mentions is tables.Shared { name = "mention" }
+
+pub Mentions is row_ids.Table {
+  Key = Int
+  fn column() -> row_ids.Column { Mentions.whole().ids_in("id") }
+}
+
+pub fn mentions() -> sql.Rows<Mentions> { Mentions.rows().read_only() }
+
+pub fn own_mentions(caller: SignedIn<Text>) -> sql.Writable<Mentions, sql.Everyone> {
+  Mentions.rows().restrict_to("added_by = {account_id(caller)}")
+}
+
+pub type Individuals {}
+Individuals is tables.Shared { name = "individual" }
+
+pub Individuals is row_ids.Table {
+  Key = Int
+  fn column() -> row_ids.Column { Individuals.whole().ids_in("id") }
+}
+
+pub fn individuals() -> sql.Rows<Individuals> { Individuals.rows().read_only() }
+
+pub fn individuals_to_change(_: Researcher) -> sql.Writable<Individuals, sql.Everyone> {
+  Individuals.rows()
+}
+
+pub type Attachments {}
+Attachments is tables.Shared { name = "attachment" }
+
+pub fn attachments() -> sql.Rows<Attachments> { Attachments.rows().read_only() }
+
+pub fn attachments_to_change(_: Researcher) -> sql.Writable<Attachments, sql.Everyone> {
+  Attachments.rows()
+}

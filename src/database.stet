@@ -50,5 +50,34 @@ pub Migrations is db.Schema {
         create index document_by_census on document (census_id, id)
         """,
     ),
+    db.step(
+      "create_mention",
+      """
+        create table mention (
+          id bigserial primary key,
+          document_id bigint not null references document,
+          name text not null,
+          name_key text not null,
+          age integer check (age between 0 and 200),
+          age_margin integer not null check (age_margin between 0 and 200),
+          text text not null,
+          added_by bigint not null references account);
+        create index mention_by_document on mention (document_id, id)
+        """,
+    ),
+    // An attachment's key is its mention, so a mention belongs to at most one individual.
+    db.step(
+      "create_individual",
+      """
+        create table individual (
+          id bigserial primary key,
+          name text not null,
+          name_key text not null);
+        create table attachment (
+          mention_id bigint primary key references mention,
+          individual_id bigint not null references individual);
+        create index attachment_by_individual on attachment (individual_id)
+        """,
+    ),
   ]
 }

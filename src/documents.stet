@@ -11,6 +11,7 @@ import server/verbs { Verbs }
 import ./access { Documents }
 import ./censuses { Census }
 import ./fields { Name, Paging, RecordDate }
+import ./sightings { Occasion }
 
 pub fn add_routes(edit router: http.Router<Text>) {
   router.read("GET /documents", list_documents)
@@ -33,6 +34,14 @@ pub data Document {
 
 pub Document is Json { writes_null = true }
 pub Document is Row
+
+pub fn Document.occasion(self) -> Occasion {
+  match @kind {
+    :census => :census(@census_id else panic("a constraint gives each census page a census"))
+    :baptism => :baptism
+    :burial => :burial
+  }
+}
 
 data Filter is http.Query { census_id: Int? = none }
 

@@ -13,11 +13,15 @@ import ./accounts
 import ./censuses
 import ./database
 import ./documents
+import ./individuals
+import ./mentions
 
 fn add_routes(edit router: http.Router<Text>) {
   accounts.add_routes(edit router)
   censuses.add_routes(edit router)
   documents.add_routes(edit router)
+  mentions.add_routes(edit router)
+  individuals.add_routes(edit router)
   router.health("/healthz", () => true)
 }
 

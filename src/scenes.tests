@@ -68,3 +68,33 @@ pub fn entry_body(kind: Str, title: Str, date: Str) -> Text {
     .put("date", date)
     .finish()
 }
+
+// Adds a baptism or a burial.
+pub fn entry(by: TestClient, kind: Str, date: Str) -> Int {
+  created(by.post("/documents", entry_body(kind, "The {kind} of {date}", date)))
+}
+
+pub fn mention(by: TestClient, document_id: Int, age: Int? = none, name: Str = "Ann Quill") -> Int {
+  var body = json.object().put("name", name)
+  if age is some(years) { body = body.put("age", years) }
+  created(by.post("/documents/{document_id}/mentions", body.finish()))
+}
+
+// Returns the id of each item of a list in a reply.
+pub fn ids(reply: Reply, list: Str) -> List<Int> {
+  List.filled_by(reply.int_at("{list}.size"), at => reply.int_at("{list}.{at}.id"))
+}
+
+pub fn page(by: TestClient, census_id: Int, title: Str = "Folio 1") -> Int {
+  created(by.post("/documents", page_body("Census {census_id}, {title}", census_id)))
+}
+
+pub fn propose(by: TestClient, mention_ids: [Int], name: Str = "Ann Quill") -> Reply {
+  by.post("/individuals", json.object().put("name", name).put("mention_ids", mention_ids).finish())
+}
+
+pub fn individual(by: TestClient, mention_ids: [Int]) -> Int { created(propose(by, mention_ids)) }
+
+pub fn attach(by: TestClient, individual_id: Int, mention_id: Int) -> Reply {
+  by.put("/individuals/{individual_id}/mentions/{mention_id}", "")
+}

@@ -1,0 +1,104 @@
+// An individual is a person whom researchers have put together from mentions.
+import error
+import json { Json }
+import sql { Row }
+import unicode
+import server/db { Page, Tx }
+import server/http { Created, SignedIn }
+import server/row
+import server/row_ids { Id }
+import server/verbs { Verbs }
+import ./access { Individuals, Researcher }
+import ./attachments
+import ./fields { Name, Paging }
+import ./mentions { Mention }
+import ./sightings { BirthRange }
+
+pub fn add_routes(edit router: http.Router<Text>) {
+  router.read("GET /individuals", list_individuals)
+  router.query("GET /individuals/:id", show_individual)
+  router.change("POST /individuals", add_individual)
+  router.change("PUT /individuals/:id/mentions/:mention_id", attach_mention)
+}
+
+// ## Reading
+
+data Individual is Json, Row { id: Id<Individuals>, name: Text }
+
+fn find(edit tx: Tx, id: Int) -> Individual {
+  tx.find<Individual>(access.individuals(), id)
+    else fail error.not_found("There's no individual {id}.")
+}
+
+data Filter is http.Query { name: Name? = none }
+
+fn list_individuals(_: SignedIn<Text>, filter: Filter, paging: Paging) -> Page<Individual> {
+  var rows = access.individuals()
+  if filter.name is some(name) {
+    rows = rows.where("strpos(name_key, {unicode.name_key(name)}) > 0")
+  }
+
+  db.page<Individual>(rows, "id", paging.page())
+}
+
+// The birth range is never stored, so it can't fall behind the mentions.
+data Person is Json {
+  id: Id<Individuals>,
+  name: Text,
+  birth_range: BirthRange,
+  mentions: List<mentions.View>,
+}
+
+fn Person.new(individual: Individual, evidence: [Mention]) -> Person {
+  // The range that's shown is exactly the overlap of those that are shown beside it.
+  claim result.mentions.size == evidence.size
+  claim every year: Int {
+    result.birth_range.includes(year)
+      == every shown in result.mentions { shown.birth_range.includes(year) }
+  }
+
+  Person {
+    id: individual.id,
+    name: individual.name,
+    birth_range: sightings.birth_range(evidence.map(mention => mention.sighting())),
+    mentions: evidence.map(mention => mention.view()),
+  }
+}
+
+fn Individual.with_evidence(self, edit tx: Tx) -> Person {
+  Person(self, attachments.evidence_for(edit tx, @id.value))
+}
+
+fn show_individual(_: SignedIn<Text>, edit tx: Tx, id: Int) -> Person {
+  find(edit tx, id).with_evidence(edit tx)
+}
+
+// ## Grouping
+
+type MentionIds = List<Int> where it.size <= attachments.max_mentions
+data NewIndividual is Json { name: Name, mention_ids: MentionIds = [] }
+
+fn add_individual(researcher: Researcher, edit tx: Tx, new: NewIndividual) -> Created<Person> {
+  error.check(Set.of(new.mention_ids).size == new.mention_ids.size, "A mention is listed twice.")
+  joining = new.mention_ids.map(mention_id => mentions.find(edit tx, mention_id))
+  for mention in joining { mention.check_unattached() }
+
+  individual = row.required(tx.execute_one<Individual>("""
+    insert into {access.individuals_to_change(researcher)} (name, name_key)
+    values ({new.name}, {unicode.name_key(new.name)}) returning *
+    """))
+  attachments.add(edit tx, researcher, individual.id.value, joining)
+  Created(individual.with_evidence(edit tx))
+}
+
+// Attaching a mention that they already have changes nothing.
+fn attach_mention(researcher: Researcher, edit tx: Tx, id: Int, mention_id: Int) -> Person {
+  individual = find(edit tx, id)
+  mention = mentions.find(edit tx, mention_id)
+  if mention.individual_id != some(id) {
+    mention.check_unattached()
+    attachments.add(edit tx, researcher, id, [mention])
+  }
+
+  individual.with_evidence(edit tx)
+}

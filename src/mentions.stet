@@ -1,0 +1,141 @@
+// A mention is what one document says about one person, as a volunteer transcribed it.
+import error
+import json { Json }
+import sql { Row }
+import unicode
+import server/db { Page, Tx }
+import server/http { Created, SignedIn }
+import server/row
+import server/row_ids { Id }
+import server/verbs { Verbs }
+import ./access { Mentions }
+import ./documents { Document }
+import ./fields { Name, Paging }
+import ./sightings { Age, BirthRange, Sighting, Years }
+
+pub fn add_routes(edit router: http.Router<Text>) {
+  router.read("GET /mentions", list_mentions)
+  router.query("GET /mentions/:id", show_mention)
+  router.change("POST /documents/:id/mentions", transcribe)
+}
+
+// ## Reading
+
+// A row of `with_documents`. The column `id` is the document's.
+pub data Mention is Row {
+  mention_id: Id<Mentions>,
+  name: Text,
+  name_key: Text,
+  age: Years?,
+  age_margin: Years,
+  text: Text,
+  added_by: Int,
+  individual_id: Int?,
+  document: Document,
+}
+
+pub fn with_documents() -> sql.Rows<Mention> {
+  """
+    select m.id as mention_id, m.name, m.name_key, m.age, m.age_margin, m.text, m.added_by,
+      a.individual_id, d.id, d.kind, d.title, d.place, d.date, d.census_id
+    from {access.mentions()} m
+    join {access.documents()} d on d.id = m.document_id
+    left join {access.attachments()} a on a.mention_id = m.id
+    """
+}
+
+pub fn find(edit tx: Tx, id: Int) -> Mention {
+  tx.one<Mention>("select * from {with_documents()} m where mention_id = {id}")
+    else fail error.not_found("There's no mention {id}.")
+}
+
+pub fn Mention.check_unattached(self) {
+  if @individual_id is some(owner) {
+    fail error.conflict(
+      "Mention {@mention_id.value} belongs to individual {owner}.",
+      code: "already_attached",
+    )
+  }
+}
+
+pub fn Mention.sighting(self) -> Sighting {
+  Sighting {
+    mention_id: @mention_id.value,
+    occasion: @document.occasion(),
+    date: @document.date,
+    age: @age.map(years => Age { years, margin: @age_margin }),
+  }
+}
+
+// A mention as a reply shows it.
+pub data View {
+  id: Id<Mentions>,
+  name: Text,
+  age: Years?,
+  age_margin: Years,
+  text: Text,
+  added_by: Int,
+  individual_id: Int?,
+  birth_range: BirthRange,
+  document: Document,
+}
+
+pub View is Json { writes_null = true }
+
+pub fn Mention.view(self) -> View {
+  View {
+    id: @mention_id,
+    name: @name,
+    age: @age,
+    age_margin: @age_margin,
+    text: @text,
+    added_by: @added_by,
+    individual_id: @individual_id,
+    birth_range: @sighting().births(),
+    document: @document,
+  }
+}
+
+fn show_mention(_: SignedIn<Text>, edit tx: Tx, id: Int) -> View { find(edit tx, id).view() }
+
+data Filter is http.Query { document_id: Int? = none, name: Name? = none, attached: Bool? = none }
+
+fn list_mentions(_: SignedIn<Text>, filter: Filter, paging: Paging) -> Page<View> {
+  var rows = with_documents()
+  if filter.document_id is some(document_id) { rows = rows.where("id = {document_id}") }
+  if filter.attached is some(attached) {
+    rows = rows.where("(individual_id is not null) = {attached}")
+  }
+
+  if filter.name is some(name) {
+    rows = rows.where("strpos(name_key, {unicode.name_key(name)}) > 0")
+  }
+
+  page = db.page<Mention>(rows, "mention_id", paging.page())
+  Page { items: page.items.map(mention => mention.view()), next: page.next }
+}
+
+// ## Transcribing
+
+type Wording = Text where it.char_count() <= 2000, "must have at most 2000 characters"
+
+data Transcription is Json {
+  name: Name,
+  age: Years? = none,
+  age_margin: Years = 0,
+  text: Wording = "",
+}
+
+fn transcribe(caller: SignedIn<Text>, edit tx: Tx, id: Int, new: Transcription) -> Created<View> {
+  document = error.found(tx.find<Document>(access.documents(), id))
+  error.check(new.age is not none or new.age_margin == 0, "An age_margin needs an age.")
+
+  mention_id = row.required(tx.execute_one<Int>("""
+    insert into {access.own_mentions(caller)}
+      (document_id, name, name_key, age, age_margin, text, added_by)
+    values ({document.id}, {new.name}, {unicode.name_key(new.name)}, {new.age}, {new.age_margin},
+      {new.text}, {access.account_id(caller)})
+    returning id
+    """))
+  Created(find(edit tx, mention_id).view())
+}

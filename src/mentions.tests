@@ -1,0 +1,70 @@
+import keys
+import server/scenarios
+import ./scenes { created, entry, mention, test_keys, volunteer, with_server }
+
+with scenarios
+with Keys, keys.KeyChecks = test_keys()
+
+test "a mention reads back as it was typed, with the birth years that it allows" {
+  with_server(() => {
+    vera = volunteer()
+    burial = entry(vera, "burial", "1860-05-01")
+    added = vera.post(
+      "/documents/{burial}/mentions",
+      `{"name":" Zoë Quill","age":40,"age_margin":2,"text":"wife of Wm., \"abt 40\""}`,
+    )
+
+    expect vera.get("/mentions/{created(added)}").body == added.body
+    expect added.text_at("name") == " Zoë Quill"
+      and added.text_at("text") == `wife of Wm., "abt 40"`
+    expect added.int_at("age") == 40 and added.int_at("age_margin") == 2
+    expect added.json_at("birth_range") == `{"earliest":1817,"latest":1822}`
+    expect added.int_at("document.id") == burial and added.int_at("added_by") == 2
+
+    ageless = vera.post("/documents/{burial}/mentions", `{"name":"Ann Quill"}`)
+    expect ageless.json_at("birth_range") == `{"earliest":null,"latest":1860}`
+  })
+}
+
+test "a mention needs a document, a name and a possible age" {
+  with_server(() => {
+    vera = volunteer()
+    path = "/documents/{entry(vera, "baptism", "1820-01-01")}/mentions"
+    for body in [
+      `{}`,
+      `{"name":"A","age":-1}`,
+      `{"name":"A","age":201}`,
+      `{"name":"A","age_margin":1}`,
+    ] {
+      expect vera.post(path, body).status() == 400
+    }
+
+    expect vera.post("/documents/99/mentions", `{"name":"Ann Quill"}`).status() == 404
+    expect vera.get("/mentions").int_at("items.size") == 0
+  })
+}
+
+test "mentions are found by their document, or by part of a name" {
+  with_server(() => {
+    vera = volunteer()
+    (baptism, burial) = (entry(vera, "baptism", "1820-01-01"), entry(vera, "burial", "1860-05-01"))
+    _ = mention(vera, baptism, name: "Ann Quill")
+    john = mention(vera, burial, name: "John Quill")
+
+    expect scenes.ids(vera.get("/mentions?document_id={burial}"), "items") == [john]
+    expect scenes.ids(vera.get("/mentions?name=JOHN"), "items") == [john]
+    expect vera.get("/mentions?name=quill").int_at("items.size") == 2
+    expect vera.get("/mentions?name=%25").int_at("items.size") == 0
+  })
+}
+
+test "a retry doesn't transcribe twice, even if a reply is lost" {
+  with_server(() => {
+    vera = volunteer()
+    path = "/documents/{entry(vera, "baptism", "1820-01-01")}/mentions"
+    retrying = vera.with_header("idempotency-key", "k")
+    _ = simulate(only: [:lost_reply], () => retrying.post(path, `{"name":"Ann Quill"}`))
+    expect retrying.post(path, `{"name":"Ann Quill"}`).status() == 201
+    expect vera.get("/mentions").int_at("items.size") == 1
+  })
+}
