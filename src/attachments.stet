@@ -3,6 +3,7 @@
 import error
 import server/db { Tx }
 import ./access { Researcher }
+import ./contradictions
 import ./grouping { Grouping }
 import ./mentions { Mention }
 
@@ -30,7 +31,7 @@ pub fn add(edit tx: Tx, researcher: Researcher, individual_id: Int, joining: [Me
 
   match grouping.judge(group.map(mention => mention.sighting())) {
     :fits(fitting) => save(edit tx, researcher, individual_id, fitting)
-    :clashes(_) => fail error.conflict("These mentions can't be one person.", code: "contradiction")
+    :clashes(clashes) => fail contradictions.refusal(group, clashes)
   }
 }
 

@@ -11,6 +11,7 @@ import server/http
 import ./access { Role }
 import ./accounts
 import ./censuses
+import ./contradictions
 import ./database
 import ./documents
 import ./individuals
@@ -54,7 +55,7 @@ pub fn main() {
         port,
         http_config,
         request => access.sign_in(request, admin_token),
-        http.json_errors,
+        contradictions.respond,
         add_routes,
       )
     }

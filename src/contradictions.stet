@@ -1,0 +1,68 @@
+// The refusal of a grouping, which names the documents that clash.
+import error
+import json { Json }
+import server/http
+import ./documents { Document }
+import ./grouping { Clash, Reason }
+import ./mentions { Mention }
+import ./sightings { BirthRange }
+
+// Every pair in a large grouping may clash, so a reply lists the first few and counts them all.
+const max_listed = 50
+
+const attachment_name: Str = "contradiction"
+
+data Side is Json { id: Int, name: Text, birth_range: BirthRange, document: Document }
+data NamedClash is Json { reason: Reason, mentions: [Side; 2] }
+data Body is Json { error: Text, code: Text, clash_count: Int, clashes: List<NamedClash> }
+
+fn Side.new(mention: Mention) -> Side {
+  Side {
+    id: mention.mention_id.value,
+    name: mention.name,
+    birth_range: mention.sighting().births(),
+    document: mention.document,
+  }
+}
+
+table explain(reason: Reason) -> Str {
+  :same_census          => "nobody appears twice in one census"
+  :buried_twice         => "nobody is buried on two different days"
+  :alive_after_burial   => "nobody is alive after their burial"
+  :no_common_birth_year => "no birth year fits both"
+}
+
+fn NamedClash.sentence(self) -> Text {
+  [a, b] = @mentions
+  "Mention {a.id} ({a.document.title}) and mention {b.id} ({b.document.title}) can't be one person: {explain(@reason)}."
+}
+
+// The clashes' positions are in `group`.
+pub fn refusal(group: [Mention], clashes: [Clash]) -> error.Error {
+  require not clashes.is_empty()
+
+  named = clashes.first_items(max_listed).map(clash => NamedClash {
+    reason: clash.reason,
+    mentions: [Side(group[clash.first]), Side(group[clash.second])],
+  })
+
+  body = Body {
+    error: named[0].sentence(),
+    code: "contradiction",
+    clash_count: clashes.size,
+    clashes: named,
+  }
+
+  // An error's own message is logged, so it can't hold what people have typed.
+  conflict = error.conflict("These mentions can't be one person.", code: "contradiction")
+  error.with_attachment(conflict, attachment_name, json.encode(body).into_bytes())
+}
+
+// Makes the response for any of the server's errors.
+pub fn respond(request: http.Request, failure: error.Error) -> http.Response {
+  for (name, body) in failure.attachments() {
+    if name == attachment_name { return http.json(failure.status, body.utf8_lossy()) }
+  }
+
+  http.json_errors(request, failure)
+}
