@@ -44,3 +44,11 @@ fn save(edit tx: Tx, researcher: Researcher, individual_id: Int, fitting: Groupi
       where attachment.individual_id <> excluded.individual_id
     """)
 }
+
+// This needs no test of the rules, since part of a possible person is still possible.
+pub fn remove(edit tx: Tx, researcher: Researcher, individual_id: Int, mention_id: Int) {
+  tx.must_change("""
+    delete from {access.attachments_to_change(researcher)}
+    where mention_id = {mention_id} and individual_id = {individual_id}
+    """)
+}

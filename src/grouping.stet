@@ -132,3 +132,9 @@ pub proof fn a_real_life_fits(group: [Sighting], born: Date, buried: Date) {
 
   claim judge(group) is :fits(_)
 }
+
+// Detaching a mention never makes the rest contradict each other.
+pub proof fn any_part_fits(group: [Sighting], at: Size) {
+  require could_be_one_person(group), at < group.size
+  claim could_be_one_person(group[..at] + group[at + 1..])
+}

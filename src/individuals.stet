@@ -19,6 +19,7 @@ pub fn add_routes(edit router: http.Router<Text>) {
   router.query("GET /individuals/:id", show_individual)
   router.change("POST /individuals", add_individual)
   router.change("PUT /individuals/:id/mentions/:mention_id", attach_mention)
+  router.change("DELETE /individuals/:id/mentions/:mention_id", detach_mention)
 }
 
 // ## Reading
@@ -100,5 +101,11 @@ fn attach_mention(researcher: Researcher, edit tx: Tx, id: Int, mention_id: Int)
     attachments.add(edit tx, researcher, id, [mention])
   }
 
+  individual.with_evidence(edit tx)
+}
+
+fn detach_mention(researcher: Researcher, edit tx: Tx, id: Int, mention_id: Int) -> Person {
+  individual = find(edit tx, id)
+  attachments.remove(edit tx, researcher, id, mention_id)
   individual.with_evidence(edit tx)
 }

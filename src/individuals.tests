@@ -2,7 +2,7 @@ import keys
 import tasks
 import server/scenarios { Reply, TestClient }
 import ./scenes {
-  attach, census, entry, ids, individual, is_conflict, mention, page, propose, researcher,
+  attach, census, detach, entry, ids, individual, is_conflict, mention, page, propose, researcher,
   test_keys, volunteer, with_server,
 }
 
@@ -92,5 +92,23 @@ test "when three clashing mentions are attached at once, one stays" {
 
     expect replies.count(reply => is_conflict(reply, "contradiction")) == 2
     expect rhys.get("/individuals/{ann}").int_at("mentions.size") == 1
+  })
+}
+
+test "detaching a mention widens the range again, and frees the mention" {
+  with_server(() => {
+    (vera, rhys) = (volunteer(), researcher())
+    counted = mention(vera, page(vera, census(rhys, "1851-03-30")), 30)
+    baptised = mention(vera, entry(vera, "baptism", "1820-09-10"))
+    transcribed = vera.get("/mentions/{baptised}").body
+    (ann, other) = (individual(rhys, [counted, baptised]), individual(rhys, []))
+
+    expect detach(vera, ann, baptised).status() == 403
+    expect detach(rhys, other, baptised).status() == 404
+    expect range_in(detach(rhys, ann, baptised)) == (1820, 1821)
+    expect detach(rhys, ann, baptised).status() == 404
+    expect vera.get("/mentions/{baptised}").body == transcribed
+    expect ids(attach(rhys, other, baptised), "mentions") == [baptised]
+    expect ids(detach(rhys, ann, counted), "mentions").is_empty()
   })
 }

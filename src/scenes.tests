@@ -98,3 +98,7 @@ pub fn individual(by: TestClient, mention_ids: [Int]) -> Int { created(propose(b
 pub fn attach(by: TestClient, individual_id: Int, mention_id: Int) -> Reply {
   by.put("/individuals/{individual_id}/mentions/{mention_id}", "")
 }
+
+pub fn detach(by: TestClient, individual_id: Int, mention_id: Int) -> Reply {
+  by.delete("/individuals/{individual_id}/mentions/{mention_id}")
+}
