@@ -79,5 +79,12 @@ pub Migrations is db.Schema {
         create index attachment_by_individual on attachment (individual_id)
         """,
     ),
+    db.step(
+      "add_merges",
+      """
+        alter table individual add merged_into bigint references individual check (merged_into <> id);
+        create index individual_by_survivor on individual (merged_into)
+        """,
+    ),
   ]
 }

@@ -20,21 +20,34 @@ pub fn add_routes(edit router: http.Router<Text>) {
   router.change("POST /individuals", add_individual)
   router.change("PUT /individuals/:id/mentions/:mention_id", attach_mention)
   router.change("DELETE /individuals/:id/mentions/:mention_id", detach_mention)
+  router.change("POST /individuals/:id/merge", merge_individuals)
 }
 
 // ## Reading
 
 data Individual is Json, Row { id: Id<Individuals>, name: Text }
 
+// One who has been merged keeps their row, so that a link to them still leads to their evidence.
+data Stored is Row { individual: Individual, merged_into: Int? }
+
+fn find_stored(edit tx: Tx, id: Int) -> Stored {
+  tx.find<Stored>(access.individuals(), id) else fail error.not_found("There's no individual {id}.")
+}
+
+// A change isn't passed on to the survivor of a merge, whose evidence the caller hasn't seen.
 fn find(edit tx: Tx, id: Int) -> Individual {
-  tx.find<Individual>(access.individuals(), id)
-    else fail error.not_found("There's no individual {id}.")
+  stored = find_stored(edit tx, id)
+  if stored.merged_into is some(survivor) {
+    fail error.conflict("Individual {id} was merged into {survivor}.", code: "merged")
+  }
+
+  stored.individual
 }
 
 data Filter is http.Query { name: Name? = none }
 
 fn list_individuals(_: SignedIn<Text>, filter: Filter, paging: Paging) -> Page<Individual> {
-  var rows = access.individuals()
+  var rows = access.individuals().where("merged_into is null")
   if filter.name is some(name) {
     rows = rows.where("strpos(name_key, {unicode.name_key(name)}) > 0")
   }
@@ -70,8 +83,10 @@ fn Individual.with_evidence(self, edit tx: Tx) -> Person {
   Person(self, attachments.evidence_for(edit tx, @id.value))
 }
 
-fn show_individual(_: SignedIn<Text>, edit tx: Tx, id: Int) -> Person {
-  find(edit tx, id).with_evidence(edit tx)
+fn show_individual(_: SignedIn<Text>, edit tx: Tx, id: Int) -> http.Response {
+  stored = find_stored(edit tx, id)
+  if stored.merged_into is some(survivor) { return http.redirect("/individuals/{survivor}", 308) }
+  http.json(200, json.encode(stored.individual.with_evidence(edit tx)))
 }
 
 // ## Grouping
@@ -108,4 +123,21 @@ fn detach_mention(researcher: Researcher, edit tx: Tx, id: Int, mention_id: Int)
   individual = find(edit tx, id)
   attachments.remove(edit tx, researcher, id, mention_id)
   individual.with_evidence(edit tx)
+}
+
+data Merge is Json { absorb: Int }
+
+fn merge_individuals(researcher: Researcher, edit tx: Tx, id: Int, asked: Merge) -> Person {
+  error.check(asked.absorb != id, "An individual can't be merged with themselves.")
+  survivor = find(edit tx, id)
+  absorbed = find(edit tx, asked.absorb)
+  joining = attachments.evidence_for(edit tx, absorbed.id.value)
+  attachments.add(edit tx, researcher, id, joining)
+
+  // Those whom they had absorbed move too, so that an old link never takes more than one hop.
+  tx.must_change("""
+    update {access.individuals_to_change(researcher)} set merged_into = {id}
+    where id = {absorbed.id} or merged_into = {absorbed.id}
+    """)
+  survivor.with_evidence(edit tx)
 }

@@ -1,9 +1,10 @@
 import keys
 import tasks
 import server/scenarios { Reply, TestClient }
+import server/test_db
 import ./scenes {
-  attach, census, detach, entry, ids, individual, is_conflict, mention, page, propose, researcher,
-  test_keys, volunteer, with_server,
+  attach, census, detach, entry, ids, individual, is_conflict, mention, merge, page, propose,
+  researcher, test_keys, volunteer, with_server,
 }
 
 with scenarios
@@ -110,5 +111,95 @@ test "detaching a mention widens the range again, and frees the mention" {
     expect vera.get("/mentions/{baptised}").body == transcribed
     expect ids(attach(rhys, other, baptised), "mentions") == [baptised]
     expect ids(detach(rhys, ann, counted), "mentions").is_empty()
+  })
+}
+
+// ## Merges
+
+const transcriptions: Sql =
+  "select m::text, d::text from mention m join document d on d.id = m.document_id order by m.id"
+
+test "a merge gathers both people's mentions, and changes no transcription" {
+  with_server(() => {
+    (vera, rhys) = (volunteer(), researcher())
+    counted = mention(vera, page(vera, census(rhys, "1851-03-30")), 30, "Anne Quyll")
+    buried = mention(vera, entry(vera, "burial", "1860-05-01"), 40)
+    (ann, anne) = (individual(rhys, [buried]), individual(rhys, [counted]))
+    before = test_db.rows(transcriptions)
+
+    expect merge(vera, ann, anne).status() == 403
+    expect merge(rhys, ann, ann).status() == 400 and merge(rhys, ann, 99).status() == 404
+    merged = merge(rhys, ann, anne)
+    expect ids(merged, "mentions") == [counted, buried] and range_in(merged) == (1820, 1820)
+    expect test_db.rows(transcriptions) == before
+    expect ids(vera.get("/individuals"), "items") == [ann]
+  })
+}
+
+test "a refused merge leaves both people as they were" {
+  with_server(() => {
+    rhys = researcher()
+    ann = individual(rhys, [mention(rhys, entry(rhys, "burial", "1850-05-01"))])
+    other = individual(rhys, [mention(rhys, page(rhys, census(rhys, "1851-03-30")))])
+    before = [ann, other].map(id => rhys.get("/individuals/{id}").body)
+
+    expect merge(rhys, ann, other).text_at("clashes.0.reason") == "alive_after_burial"
+    expect merge(rhys, other, ann).text_at("clashes.0.reason") == "alive_after_burial"
+    expect [ann, other].map(id => rhys.get("/individuals/{id}").body) == before
+  })
+}
+
+test "someone who was merged leads to the last survivor, and can't be changed" {
+  with_server(() => {
+    rhys = researcher()
+    baptised = mention(rhys, entry(rhys, "baptism", "1820-09-10"))
+    (first, second, third) = (individual(rhys, []), individual(rhys, []), individual(rhys, []))
+    expect merge(rhys, second, first).status() == 200 and merge(rhys, third, second).status() == 200
+
+    moved = rhys.get("/individuals/{first}")
+    expect moved.status() == 308 and moved.header("location") == "/individuals/{third}"
+    expect is_conflict(attach(rhys, first, baptised), "merged")
+    expect is_conflict(merge(rhys, first, third), "merged")
+    expect is_conflict(merge(rhys, third, first), "merged")
+  })
+}
+
+test "when opposite merges and an attachment race, no mention is stranded" {
+  with_server(() => {
+    rhys = researcher()
+    baptism = entry(rhys, "baptism", "1820-09-10")
+    found = List.filled_by(3, _ => mention(rhys, baptism))
+    (ann, anne) = (individual(rhys, found[..1]), individual(rhys, found[1..2]))
+    replies = simulate(only: [], () => tasks.map_index(3, i => match i {
+      0 => merge(rhys, ann, anne)
+      1 => merge(rhys, anne, ann)
+      else => attach(rhys, anne, found[2])
+    }))
+
+    (survivor, loser) = if replies[0].status() == 200 {
+      (ann, replies[1])
+    } else {
+      (anne, replies[0])
+    }
+
+    is_attached = replies[2].status() == 200
+    expect is_conflict(loser, "merged") and (is_attached or is_conflict(replies[2], "merged"))
+    expect ids(rhys.get("/individuals"), "items") == [survivor]
+    expect ids(rhys.get("/individuals/{survivor}"), "mentions")
+      == found[..if is_attached { 3 } else { 2 }]
+  })
+}
+
+test "a merge is whole or not at all, whatever fails" {
+  with_server(() => {
+    rhys = researcher()
+    baptism = entry(rhys, "baptism", "1820-09-10")
+    found = List.filled_by(3, _ => mention(rhys, baptism))
+    (ann, anne) = (individual(rhys, found[..1]), individual(rhys, found[1..]))
+    reply = simulate(() => merge(rhys, ann, anne))
+
+    is_merged = ids(rhys.get("/individuals"), "items") == [ann]
+    expect is_merged or reply.end is not :status(200)
+    expect ids(rhys.get("/individuals/{ann}"), "mentions") == found[..if is_merged { 3 } else { 1 }]
   })
 }

@@ -102,3 +102,7 @@ pub fn attach(by: TestClient, individual_id: Int, mention_id: Int) -> Reply {
 pub fn detach(by: TestClient, individual_id: Int, mention_id: Int) -> Reply {
   by.delete("/individuals/{individual_id}/mentions/{mention_id}")
 }
+
+pub fn merge(by: TestClient, survivor: Int, absorbed: Int) -> Reply {
+  by.post("/individuals/{survivor}/merge", json.object().put("absorb", absorbed).finish())
+}
