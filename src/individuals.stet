@@ -1,5 +1,6 @@
 // An individual is a person whom researchers have put together from mentions.
 import error
+import format
 import json { Json }
 import sql { Row }
 import unicode
@@ -13,6 +14,7 @@ import ./attachments
 import ./fields { Name, Paging }
 import ./mentions { Mention }
 import ./sightings { BirthRange }
+import ./suggestions
 
 pub fn add_routes(edit router: http.Router<Text>) {
   router.read("GET /individuals", list_individuals)
@@ -28,7 +30,7 @@ pub fn add_routes(edit router: http.Router<Text>) {
 data Individual is Json, Row { id: Id<Individuals>, name: Text }
 
 // One who has been merged keeps their row, so that a link to them still leads to their evidence.
-data Stored is Row { individual: Individual, merged_into: Int? }
+data Stored is Row { individual: Individual, name_key: Text, merged_into: Int? }
 
 fn find_stored(edit tx: Tx, id: Int) -> Stored {
   tx.find<Stored>(access.individuals(), id) else fail error.not_found("There's no individual {id}.")
@@ -83,10 +85,20 @@ fn Individual.with_evidence(self, edit tx: Tx) -> Person {
   Person(self, attachments.evidence_for(edit tx, @id.value))
 }
 
-fn show_individual(_: SignedIn<Text>, edit tx: Tx, id: Int) -> http.Response {
+data PersonPage is Json { person: format.Flat<Person>, suggestions: Page<mentions.View> }
+
+// The paging is for the suggestions.
+fn show_individual(_: SignedIn<Text>, edit tx: Tx, id: Int, paging: Paging) -> http.Response {
   stored = find_stored(edit tx, id)
   if stored.merged_into is some(survivor) { return http.redirect("/individuals/{survivor}", 308) }
-  http.json(200, json.encode(stored.individual.with_evidence(edit tx)))
+
+  evidence = attachments.evidence_for(edit tx, id)
+  page = PersonPage {
+    person: format.Flat(Person(stored.individual, evidence)),
+    suggestions: suggestions.for_person(edit tx, stored.name_key, evidence, paging.page()),
+  }
+
+  http.json(200, json.encode(page))
 }
 
 // ## Grouping

@@ -1,0 +1,66 @@
+// Finds the unattached mentions that a person could still be given. The database does the search,
+// since a study may have too many to load, and the rules then have the last word on what it found.
+import sql { Row }
+import server/db { Page, Tx }
+import ./attachments
+import ./grouping
+import ./mentions { Mention }
+import ./sightings { Sighting }
+
+// The lowest rank comes first. A name isn't evidence, since spellings vary, so it only sets the
+// order.
+data Candidate is Row { mention: Mention, rank: Int }
+
+pub fn for_person(
+  edit tx: Tx,
+  name_key: Str,
+  evidence: [Mention],
+  wanted: db.PageRequest,
+) -> Page<mentions.View> {
+  if evidence.size >= attachments.max_mentions { return Page { items: [], next: none } }
+
+  known = evidence.map(mention => mention.sighting())
+  name_keys = evidence.map(mention => copy mention.name_key) + [copy name_key]
+  found = tx.page<Candidate>(candidates(known, name_keys), "rank, mention_id", wanted)
+  Page {
+    items: found.items.map(candidate => confirmed(known, candidate.mention)),
+    next: found.next,
+  }
+}
+
+fn confirmed(known: [Sighting], mention: Mention) -> mentions.View {
+  fits = grouping.judge(known + [mention.sighting()]) is :fits(_)
+  if not fits or mention.individual_id is not none { panic("the search disagrees with the rules") }
+  mention.view()
+}
+
+fn candidates(known: [Sighting], name_keys: [Text]) -> sql.Rows<Candidate> {
+  var rows: sql.Rows<Candidate> = """
+    select *,
+      case when name_key = any({name_keys}) then 0 else 2 end + (age is null)::int as rank
+    from {mentions.with_documents()} m where individual_id is null
+    """
+
+  census_ids = known.filter_map(seen => if seen.occasion is :census(id) { some(id) } else { none })
+  rows = rows.where("census_id is null or census_id <> all({census_ids})")
+
+  if known.first_where(seen => seen.occasion is :burial) is some(burial) {
+    rows = rows.where("date <= {burial.date}")
+  }
+
+  if known.max_by(seen => seen.date) is some(last) {
+    rows = rows.where("kind <> 'burial' or date >= {last.date}")
+  }
+
+  // `greatest` skips a null, so a mention with no age allows a birth up to its own year.
+  births = sightings.birth_range(known)
+  if births.earliest is some(earliest) {
+    rows = rows.where("date_part('year', date) - greatest(age - age_margin, 0) >= {earliest}")
+  }
+
+  if births.latest is some(latest) {
+    rows = rows.where("age is null or date_part('year', date) - age - age_margin - 1 <= {latest}")
+  }
+
+  rows
+}

@@ -1,0 +1,86 @@
+import keys
+import server/scenarios { TestClient }
+import ./scenes {
+  attach, census, detach, entry, ids, individual, mention, page, researcher, test_keys, with_server,
+}
+
+with scenarios
+with Keys, keys.KeyChecks = test_keys()
+
+fn suggested(by: TestClient, individual_id: Int) -> List<Int> {
+  ids(by.get("/individuals/{individual_id}"), "suggestions.items")
+}
+
+test "a page suggests just the unattached mentions that would fit" {
+  with_server(() => {
+    rhys = researcher()
+    [in_1851, in_1861, in_1871] = ["1851-03-30", "1861-04-07", "1871-04-02"].map(
+      date => page(rhys, census(rhys, date))
+    ) else panic("there are three")
+    burial = entry(rhys, "burial", "1870-05-01")
+    ann = individual(rhys, [mention(rhys, in_1851, 30), mention(rhys, burial)])
+
+    fitting = [
+      mention(rhys, in_1861, 39),
+      mention(rhys, in_1861, 41),
+      mention(rhys, entry(rhys, "baptism", "1820-01-01")),
+      mention(rhys, burial),
+    ]
+    clashing = [
+      mention(rhys, in_1851, 30),
+      mention(rhys, in_1861, 38),
+      mention(rhys, in_1861, 42),
+      mention(rhys, in_1871, 50),
+      mention(rhys, entry(rhys, "baptism", "1819-12-31")),
+      mention(rhys, entry(rhys, "burial", "1870-04-30")),
+    ]
+    _ = individual(rhys, [mention(rhys, in_1861, 40)])
+
+    expect suggested(rhys, ann) == fitting
+    for id in clashing { expect attach(rhys, ann, id).status() == 409 }
+    for id in fitting {
+      expect attach(rhys, ann, id).status() == 200 and detach(rhys, ann, id).status() == 200
+    }
+
+    // She's now known to be born in 1821, and has her place in the 1861 census.
+    expect attach(rhys, ann, fitting[0]).status() == 200
+    expect suggested(rhys, ann) == [fitting[3]]
+  })
+}
+
+test "suggestions with one of the person's names come first, and then those with an age" {
+  with_server(() => {
+    rhys = researcher()
+    ann = individual(rhys, [mention(rhys, entry(rhys, "baptism", "1820-09-10"), 0, "Hannah Quill")])
+    folio = page(rhys, census(rhys, "1851-03-30"))
+    worst_first = [
+      mention(rhys, folio, none, "John Quill"),
+      mention(rhys, folio, 30, "John Quill"),
+      mention(rhys, folio, none, "ANN QUILL"),
+      mention(rhys, folio, 30, "hannah quill"),
+    ]
+    expect suggested(rhys, ann) == worst_first.reversed()
+
+    first = rhys.get("/individuals/{ann}?limit=3")
+    rest = rhys.get("/individuals/{ann}?after={first.text_at("suggestions.next")}")
+    expect ids(first, "suggestions.items") + ids(rest, "suggestions.items")
+      == worst_first.reversed()
+  })
+}
+
+test "someone with the most mentions allowed is offered no more, and given no more" {
+  with_server(() => {
+    rhys = researcher()
+    baptism = entry(rhys, "baptism", "1820-09-10")
+    found = List.filled_by(201, _ => mention(rhys, baptism))
+    ann = individual(rhys, found[..199])
+    expect suggested(rhys, ann) == found[199..]
+
+    expect attach(rhys, ann, found[199]).status() == 200 and suggested(rhys, ann).is_empty()
+    expect scenes.is_conflict(attach(rhys, ann, found[200]), "too_many_mentions")
+    expect scenes.is_conflict(
+      scenes.merge(rhys, individual(rhys, found[200..]), ann),
+      "too_many_mentions",
+    )
+  })
+}
