@@ -8,5 +8,5 @@ limits src/main.stet
   // One file says which rows a statement can reach. Plain SQL can reach any.
   only src/access may use server/tables
   only src/attachments may use src/access.attachments_to_change
-  only src/mentions may use src/access.own_mentions
+  only src/mentions may use src/access.own_mentions, src/access.mentions_to_withdraw
   nobody may use db.unchecked

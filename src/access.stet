@@ -53,6 +53,8 @@ pub fn account_id(caller: SignedIn<Text>) -> Int {
   caller.id.to_int() else panic("sign_in gives an account's number as its id")
 }
 
+fn is_researcher(caller: SignedIn<Text>) -> Bool { caller.role >= Int(Role.researcher) }
+
 // ## Tables
 
 pub type Accounts {}
@@ -92,6 +94,11 @@ pub fn own_documents(caller: SignedIn<Text>) -> sql.Writable<Documents, sql.Ever
   Documents.rows().restrict_to("added_by = {account_id(caller)}")
 }
 
+// A volunteer may withdraw their own documents and mentions, and a researcher anyone's.
+pub fn documents_to_withdraw(caller: SignedIn<Text>) -> sql.Writable<Documents, sql.Everyone> {
+  if is_researcher(caller) { Documents.rows() } else { own_documents(caller) }
+}
+
 pub type Mentions {}
 Mentions is tables.Shared { name = "mention" }
 
@@ -104,6 +111,10 @@ pub fn mentions() -> sql.Rows<Mentions> { Mentions.rows().read_only() }
 
 pub fn own_mentions(caller: SignedIn<Text>) -> sql.Writable<Mentions, sql.Everyone> {
   Mentions.rows().restrict_to("added_by = {account_id(caller)}")
+}
+
+pub fn mentions_to_withdraw(caller: SignedIn<Text>) -> sql.Writable<Mentions, sql.Everyone> {
+  if is_researcher(caller) { Mentions.rows() } else { own_mentions(caller) }
 }
 
 pub type Individuals {}

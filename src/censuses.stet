@@ -15,6 +15,7 @@ import ./fields { Name, Paging, RecordDate }
 pub fn add_routes(edit router: http.Router<Text>) {
   router.read("GET /censuses", list_censuses)
   router.change("POST /censuses", add_census)
+  router.change("DELETE /censuses/:id", withdraw_census)
 }
 
 pub data Census is Json, Row { id: Id<Censuses>, name: Text, date: Date }
@@ -34,4 +35,12 @@ fn add_census(researcher: Researcher, edit tx: Tx, new: NewCensus) -> Created<Ce
       """)
       else fail error.conflict("A census already has that name.", code: "name_taken")
   )
+}
+
+fn withdraw_census(researcher: Researcher, edit tx: Tx, id: Int) {
+  if tx.one<Int>("select id from {access.documents()} where census_id = {id} limit 1") is not none {
+    fail error.conflict("That census still has pages.", code: "in_use")
+  }
+
+  tx.must_change("delete from {access.censuses_to_change(researcher)} where id = {id}")
 }

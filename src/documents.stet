@@ -17,6 +17,7 @@ pub fn add_routes(edit router: http.Router<Text>) {
   router.read("GET /documents", list_documents)
   router.read("GET /documents/:id", show_document)
   router.change("POST /documents", add_document)
+  router.change("DELETE /documents/:id", withdraw_document)
 }
 
 pub type Kind = census | baptism | burial
@@ -85,4 +86,16 @@ fn dated(edit tx: Tx, page: CensusPage) -> RegisterEntry {
   census = tx.find<Census>(access.censuses(), page.census_id)
     else fail error.not_found("There's no census {page.census_id}.")
   RegisterEntry { title: page.title, place: page.place, date: census.date }
+}
+
+fn withdraw_document(caller: SignedIn<Text>, edit tx: Tx, id: Int) {
+  _ = error.found(tx.find<Document>(access.documents(), id))
+  if tx.one<Int>("select id from {access.mentions()} where document_id = {id} limit 1")
+      is not none {
+    fail error.conflict("That document still has mentions.", code: "in_use")
+  }
+
+  deleted =
+    tx.execute_and_count("delete from {access.documents_to_withdraw(caller)} where id = {id}")
+  if deleted == 0 { fail error.forbidden("Someone else added that document.") }
 }

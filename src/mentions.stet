@@ -17,6 +17,7 @@ pub fn add_routes(edit router: http.Router<Text>) {
   router.read("GET /mentions", list_mentions)
   router.query("GET /mentions/:id", show_mention)
   router.change("POST /documents/:id/mentions", transcribe)
+  router.change("DELETE /mentions/:id", withdraw_mention)
 }
 
 // ## Reading
@@ -138,4 +139,14 @@ fn transcribe(caller: SignedIn<Text>, edit tx: Tx, id: Int, new: Transcription) 
     returning id
     """))
   Created(find(edit tx, mention_id).view())
+}
+
+// A transcription is never edited. To correct one, withdraw it and transcribe it again.
+fn withdraw_mention(caller: SignedIn<Text>, edit tx: Tx, id: Int) {
+  find(edit tx, id).check_unattached()
+  deleted =
+    tx.execute_and_count("delete from {access.mentions_to_withdraw(caller)} where id = {id}")
+  if deleted == 0 {
+    fail error.forbidden("Someone else transcribed that mention.")
+  }
 }

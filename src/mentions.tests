@@ -1,6 +1,10 @@
 import keys
+import tasks
 import server/scenarios
-import ./scenes { created, entry, mention, test_keys, volunteer, with_server }
+import ./scenes {
+  attach, census, created, entry, individual, is_conflict, mention, page, researcher, test_keys,
+  volunteer, with_server,
+}
 
 with scenarios
 with Keys, keys.KeyChecks = test_keys()
@@ -66,5 +70,58 @@ test "a retry doesn't transcribe twice, even if a reply is lost" {
     _ = simulate(only: [:lost_reply], () => retrying.post(path, `{"name":"Ann Quill"}`))
     expect retrying.post(path, `{"name":"Ann Quill"}`).status() == 201
     expect vera.get("/mentions").int_at("items.size") == 1
+  })
+}
+
+// ## Withdrawing
+
+test "a volunteer withdraws only their own work, and a researcher anyone's" {
+  with_server(() => {
+    (vera, viktor, rhys) = (volunteer(), volunteer("viktor"), researcher())
+    for by in [vera, rhys] {
+      burial = entry(vera, "burial", "1860-05-01")
+      for path in ["/mentions/{mention(vera, burial)}", "/documents/{burial}"] {
+        expect viktor.delete(path).status() == 403 and vera.get(path).status() == 200
+        expect by.delete(path).status() == 204 and vera.get(path).status() == 404
+        expect by.delete(path).status() == 404
+      }
+    }
+  })
+}
+
+test "nothing is withdrawn while something rests on it" {
+  with_server(() => {
+    rhys = researcher()
+    census_id = census(rhys, "1851-03-30")
+    folio = page(rhys, census_id)
+    counted = mention(rhys, folio)
+    ann = individual(rhys, [counted])
+
+    expect is_conflict(rhys.delete("/mentions/{counted}"), "already_attached")
+    expect is_conflict(rhys.delete("/documents/{folio}"), "in_use")
+    expect is_conflict(rhys.delete("/censuses/{census_id}"), "in_use")
+    expect volunteer().delete("/censuses/{census_id}").status() == 403
+
+    expect scenes.detach(rhys, ann, counted).status() == 200
+    for path in ["/mentions/{counted}", "/documents/{folio}", "/censuses/{census_id}"] {
+      expect rhys.delete(path).status() == 204
+    }
+  })
+}
+
+test "a mention that's attached and withdrawn at once is one or the other" {
+  with_server(() => {
+    rhys = researcher()
+    (buried, ann) = (mention(rhys, entry(rhys, "burial", "1860-05-01")), individual(rhys, []))
+    statuses = simulate(only: [], () => tasks.map_index(2, i => {
+      if i == 0 {
+        attach(rhys, ann, buried).status()
+      } else {
+        rhys.delete("/mentions/{buried}").status()
+      }
+    }))
+
+    kept = rhys.get("/individuals/{ann}").int_at("mentions.size")
+    expect (statuses[0], statuses[1], kept) is (200, 409, 1) | (404, 204, 0)
   })
 }
