@@ -1,5 +1,6 @@
 // The tables, and the rules that the database keeps.
 import server/db
+import server/db_rules
 import server/idempotency_sql
 
 pub type Migrations {}
@@ -84,6 +85,52 @@ pub Migrations is db.Schema {
       """
         alter table individual add merged_into bigint references individual check (merged_into <> id);
         create index individual_by_survivor on individual (merged_into)
+        """,
+    ),
+
+    // No route should ever break these. They also stop one that's added later, or another program.
+    db_rules.on_update("census_is_final", "census", "false"),
+    db_rules.on_update("document_is_final", "document", "false"),
+    db_rules.on_update("mention_is_final", "mention", "false"),
+    db_rules.always(
+      "merge_leaves_no_mention",
+      "individual",
+      "merged_into is null or not exists (select 1 from attachment a where a.individual_id = individual.id)",
+    ),
+    db_rules.always(
+      "once_in_each_census",
+      "individual",
+      """
+        (select count(d.census_id) = count(distinct d.census_id)
+        from attachment a
+        join mention m on m.id = a.mention_id
+        join document d on d.id = m.document_id
+        where a.individual_id = individual.id)
+        """,
+    ),
+    db_rules.always(
+      "never_after_burial",
+      "individual",
+      """
+        (select coalesce(max(d.date) <= min(case when d.kind = 'burial' then d.date end), true)
+        from attachment a
+        join mention m on m.id = a.mention_id
+        join document d on d.id = m.document_id
+        where a.individual_id = individual.id)
+        """,
+    ),
+    db_rules.always(
+      "has_a_birth_year",
+      "individual",
+      """
+        (select coalesce(
+          max(date_part('year', d.date) - m.age - m.age_margin - 1)
+            <= min(date_part('year', d.date) - greatest(m.age - m.age_margin, 0)),
+          true)
+        from attachment a
+        join mention m on m.id = a.mention_id
+        join document d on d.id = m.document_id
+        where a.individual_id = individual.id)
         """,
     ),
   ]
