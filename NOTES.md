@@ -15,3 +15,15 @@
 5. A person's birth range is exactly the overlap of the ranges that their mentions allow, and it's never empty.
 6. A grouping that could be one real person is never called a contradiction. One that can't be changes nothing, and is told which documents clash.
 7. A suggested mention is unattached, and would fit.
+
+## Other rules
+- Every document has a full date. A census page takes its census's, and all the pages of a census count as that one census. Two censuses may share a night, and one person may be in both.
+- A census's name and a document's title are unique, ignoring case and space at either end.
+- A document from the day of a burial doesn't clash with it. A person may be baptised more than once.
+- Ages are compared by calendar year, so the month and day don't narrow a range. An age in a burial is taken as of the burial's date.
+- Names and places never make a clash. Suggestions that share a name with the person or one of their mentions come first, and within each half, those with a stated age.
+- Suggestions each fit the person alone, and may clash with one another.
+- Nothing that's transcribed can be edited. To correct it, withdraw it and add it again. A mention can be withdrawn only while it's unattached, a document while it has no mentions, and a census while it has no pages.
+- To move a mention, detach it first. An individual may have no mentions.
+- The survivor of a merge keeps their name. The other's page redirects to theirs with 308, and a change to the other gets 409. To undo a merge, detach the mentions and make a new individual.
+- An individual has at most 200 mentions. A name, title or place has at most 200 characters, a mention's text 2,000, and an age or its margin is at most 200.
