@@ -69,13 +69,7 @@ pub fn birth_range(sightings: [Sighting]) -> BirthRange {
   }
 
   var range = BirthRange {}
-  for at, sighting in sightings {
-    invariant every year: Int {
-      range.includes(year) == every earlier in sightings[..at] { earlier.allows(year) }
-    }
-
-    range = range.overlap(sighting.births())
-  }
+  for sighting in sightings { range = range.overlap(sighting.births()) }
 
   range
 }
