@@ -27,8 +27,20 @@ spec fn has_a_birth_year(group: [Sighting]) -> Bool {
   }
 }
 
-spec fn could_be_one_person(group: [Sighting]) -> Bool {
+pub spec fn could_be_one_person(group: [Sighting]) -> Bool {
   is_once_in_each_census(group) and is_never_after_burial(group) and has_a_birth_year(group)
+}
+
+pub spec fn cannot_be_one_person(a: Sighting, b: Sighting) -> Bool {
+  not could_be_one_person([a, b])
+}
+
+// How many pairs of these mentions can't be one person.
+pub spec fn clash_count(group: [Sighting]) -> Int {
+  range_list(0, group.size).sum(
+    second => range_list(0, second)
+      .count(first => cannot_be_one_person(group[first], group[second]))
+  )
 }
 
 // ## Clashes
@@ -36,8 +48,49 @@ spec fn could_be_one_person(group: [Sighting]) -> Bool {
 pub type Reason = same_census | buried_twice | alive_after_burial | no_common_birth_year
 pub Reason is Json
 
+// What each reason tells a researcher about two mentions.
+pub spec fn Reason.is_true_of(self, a: Sighting, b: Sighting) -> Bool {
+  match self {
+    :same_census => a.occasion is :census(one) and b.occasion is :census(other) and one == other
+    :buried_twice => a.occasion is :burial and b.occasion is :burial and a.date != b.date
+    :alive_after_burial => (a.occasion is :burial and b.occasion is not :burial and b.date > a.date)
+      or (b.occasion is :burial and a.occasion is not :burial and a.date > b.date)
+    :no_common_birth_year => every year: Int { not (a.allows(year) and b.allows(year)) }
+  }
+}
+
 // Two mentions that can't be one person, by their positions in the list that was tested.
 pub data Clash { reason: Reason, first: Size, second: Size }
+
+spec fn repeats_no_pair(clashes: [Clash]) -> Bool {
+  every j in 0..clashes.size {
+    every i in 0..j {
+      clashes[i].first != clashes[j].first or clashes[i].second != clashes[j].second
+    }
+  }
+}
+
+spec fn has_pair(clashes: [Clash], first: Int, second: Int) -> Bool {
+  any clash in clashes { clash.first == first and clash.second == second }
+}
+
+// Whether `clashes` has every pair that can't be one person, once, with a reason that's true of it,
+// and has nothing else.
+pub spec fn are_the_clashes_of(clashes: [Clash], group: [Sighting]) -> Bool {
+  are_real = every clash in clashes {
+    clash.first < clash.second < group.size
+      and cannot_be_one_person(group[clash.first], group[clash.second])
+      and clash.reason.is_true_of(group[clash.first], group[clash.second])
+  }
+
+  are_all = every j in 0..group.size {
+    every i in 0..j {
+      if cannot_be_one_person(group[i], group[j]) { has_pair(clashes, i, j) }
+    }
+  }
+
+  are_real and are_all and repeats_no_pair(clashes)
+}
 
 fn is_same_census(a: Sighting, b: Sighting) -> Bool {
   a.occasion is :census(_) and a.occasion == b.occasion
@@ -48,12 +101,22 @@ fn is_buried_before(a: Sighting, b: Sighting) -> Bool { a.occasion is :burial an
 
 // Returns the first reason that applies, or none if the two could be one person.
 pub fn reason_against(a: Sighting, b: Sighting) -> Reason? {
+  claim (result is not none) == cannot_be_one_person(a, b)
+  claim if result is some(reason) { reason.is_true_of(a, b) }
+
   if is_same_census(a, b) { return :same_census }
   if is_buried_before(a, b) or is_buried_before(b, a) {
     return if a.occasion == b.occasion { :buried_twice } else { :alive_after_burial }
   }
 
-  if a.births().overlap(b.births()).is_empty() { :no_common_birth_year } else { none }
+  common = a.births().overlap(b.births())
+
+  // Every mention's range has a last year, so that's one that suits both.
+  prove if not common.is_empty() {
+    a.allows(common.latest else 0) and b.allows(common.latest else 0)
+  }
+
+  if common.is_empty() { :no_common_birth_year } else { none }
 }
 
 spec fn has_no_clash(group: [Sighting]) -> Bool {
@@ -73,6 +136,23 @@ proof fn pairs_are_enough(group: [Sighting]) {
   }
 }
 
+// Whether `clashes` is complete up to the pair (first, second), in the order that pairs are tried.
+spec fn is_done_up_to(clashes: [Clash], group: [Sighting], first: Int, second: Int) -> Bool {
+  are_earlier = every clash in clashes {
+    clash.second < second or (clash.second == second and clash.first < first)
+  }
+
+  are_all = every j in 0..group.size {
+    every i in 0..j {
+      if (j < second or (j == second and i < first)) and cannot_be_one_person(group[i], group[j]) {
+        has_pair(clashes, i, j)
+      }
+    }
+  }
+
+  are_earlier and are_all and repeats_no_pair(clashes)
+}
+
 fn clashes_in(group: [Sighting]) -> List<Clash> {
   claim result.is_empty() == has_no_clash(group)
   claim every clash in result {
@@ -80,9 +160,20 @@ fn clashes_in(group: [Sighting]) -> List<Clash> {
       and reason_against(group[clash.first], group[clash.second]) == some(clash.reason)
   }
 
+  claim are_the_clashes_of(result, group)
+  claim result.size == clash_count(group)
+
   var clashes = List<Clash>()
   for second in 0..group.size {
+    invariant clashes.size == range_list(0, second)
+      .sum(j => range_list(0, j).count(i => cannot_be_one_person(group[i], group[j])))
+
+    spec earlier = clashes.size
     for first in 0..second {
+      invariant is_done_up_to(clashes, group, first, second)
+      invariant clashes.size
+        == earlier + range_list(0, first).count(i => cannot_be_one_person(group[i], group[second]))
+
       if reason_against(group[first], group[second]) is some(reason) {
         clashes.push(Clash { reason, first, second })
       }
@@ -111,6 +202,10 @@ pub fn judge(group: [Sighting]) -> Verdict {
         and not could_be_one_person([group[clash.first], group[clash.second]])
     }
   }
+
+  // It leaves no pair out and repeats none, so its size is how many there are.
+  claim if result is :clashes(clashes) { are_the_clashes_of(clashes, group) }
+  claim if result is :clashes(clashes) { clashes.size == clash_count(group) }
 
   clashes = clashes_in(group)
   if not clashes.is_empty() { return :clashes(clashes) }
