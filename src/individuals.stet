@@ -73,6 +73,13 @@ fn Person.new(individual: Individual, evidence: [Mention]) -> Person {
       == every shown in result.mentions { shown.birth_range.includes(year) }
   }
 
+  // It shows the mentions as they were transcribed, and the range follows from their ages and
+  // dates.
+  claim every at in 0..evidence.size { result.mentions[at].shows(evidence[at]) }
+  claim every year: Int {
+    result.birth_range.includes(year) == every shown in result.mentions { shown.allows(year) }
+  }
+
   Person {
     id: individual.id,
     name: individual.name,

@@ -60,6 +60,20 @@ pub fn Mention.check_unattached(self) {
 }
 
 pub fn Mention.sighting(self) -> Sighting {
+  // The rules are given this mention's own census, date and age.
+  claim result.mention_id == @mention_id.value and result.date == @document.date
+  claim match result.occasion {
+    :census(id) => @document.kind is :census and @document.census_id == some(id)
+    :baptism => @document.kind is :baptism
+    :burial => @document.kind is :burial
+  }
+
+  claim if result.age is some(age) {
+    @age == some(age.years) and age.margin == @age_margin
+  } else {
+    @age is none
+  }
+
   Sighting {
     mention_id: @mention_id.value,
     occasion: @document.occasion(),
@@ -83,7 +97,31 @@ pub data View {
 
 pub View is Json { writes_null = true }
 
+// Whether everything but the birth range is the mention's own, unchanged.
+pub spec fn View.shows(self, mention: Mention) -> Bool {
+  @id == mention.mention_id
+    and @name == mention.name
+    and @age == mention.age
+    and @age_margin == mention.age_margin
+    and @text == mention.text
+    and @added_by == mention.added_by
+    and @individual_id == mention.individual_id
+    and @document == mention.document
+}
+
+// Whether a reader who has only the age, margin and date that are shown could accept this birth
+// year. The person was one of two ages on that date, depending on their birthday.
+pub spec fn View.allows(self, birth_year: Int) -> Bool {
+  after_birthday = @document.date.year - birth_year
+  any age in [after_birthday - 1, after_birthday] {
+    age >= 0 and if @age is some(stated) { stated - @age_margin <= age <= stated + @age_margin }
+  }
+}
+
 pub fn Mention.view(self) -> View {
+  claim result.shows(self)
+  claim every year: Int { result.birth_range.includes(year) == result.allows(year) }
+
   View {
     id: @mention_id,
     name: @name,
