@@ -4,7 +4,7 @@ import json { Json }
 import server/http
 import ./documents { Document }
 import ./grouping { Clash, Reason }
-import ./mentions { Mention }
+import ./mentions { Mention, sightings_of }
 import ./sightings { BirthRange }
 
 // Every pair in a large grouping may clash, so a reply lists the first few and counts them all.
@@ -37,21 +37,50 @@ fn NamedClash.sentence(self) -> Text {
   "Mention {a.id} ({a.document.title}) and mention {b.id} ({b.document.title}) can't be one person: {explain(@reason)}."
 }
 
-// The clashes' positions are in `group`.
-pub fn refusal(group: [Mention], clashes: [Clash]) -> error.Error {
+spec fn Side.is_of(self, mention: Mention) -> Bool {
+  @id == mention.mention_id.value
+    and @name == mention.name
+    and @document == mention.document
+    and @birth_range == mention.view().birth_range
+}
+
+fn Body.new(group: [Mention], clashes: [Clash]) -> Body {
   require not clashes.is_empty()
+  proved require grouping.are_the_clashes_of(clashes, sightings_of(group))
+  proved require clashes.size == grouping.clash_count(sightings_of(group))
+
+  // It counts every pair that clashes, and lists them all if there are no more than 50.
+  claim result.clash_count == grouping.clash_count(sightings_of(group))
+  claim result.clashes.size == min(result.clash_count, 50)
+
+  // Each names its own pair's documents, with a reason that's true of them.
+  claim every at, named in result.clashes {
+    (a, b) = (group[clashes[at].first], group[clashes[at].second])
+    named.mentions[0].is_of(a)
+      and named.mentions[1].is_of(b)
+      and named.reason.is_true_of(a.sighting(), b.sighting())
+  }
 
   named = clashes.first_items(max_listed).map(clash => NamedClash {
     reason: clash.reason,
     mentions: [Side(group[clash.first]), Side(group[clash.second])],
   })
 
-  body = Body {
+  Body {
     error: named[0].sentence(),
     code: "contradiction",
     clash_count: clashes.size,
     clashes: named,
   }
+}
+
+// The clashes' positions are in `group`, so it has to be the very list that was judged.
+pub fn refusal(group: [Mention], clashes: [Clash]) -> error.Error {
+  require not clashes.is_empty()
+  proved require grouping.are_the_clashes_of(clashes, sightings_of(group))
+  proved require clashes.size == grouping.clash_count(sightings_of(group))
+
+  body = Body(group, clashes)
 
   // An error's own message is logged, so it can't hold what people have typed.
   conflict = error.conflict("These mentions can't be one person.", code: "contradiction")

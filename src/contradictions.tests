@@ -51,6 +51,22 @@ test "two pages of one census clash, and so do two burials" {
   })
 }
 
+test "a refusal's sentence gives the first clash's reason" {
+  with_server(() => {
+    rhys = researcher()
+    folio = page(rhys, census(rhys, "1851-03-30"))
+    (counted, again) = (mention(rhys, folio), mention(rhys, folio))
+    buried = ["1850-05-01", "1850-05-02"].map(date => mention(rhys, entry(rhys, "burial", date)))
+    for (group, why) in [
+      ([counted, again, buried[0]], "nobody appears twice in one census."),
+      ([buried[0], buried[1], counted], "nobody is buried on two different days."),
+      ([buried[0], counted, again], "nobody is alive after their burial."),
+    ] {
+      expect propose(rhys, group).text_at("error").ends_with("can't be one person: {why}")
+    }
+  })
+}
+
 test "a long refusal lists fifty clashes, and counts them all" {
   with_server(() => {
     rhys = researcher()

@@ -82,6 +82,10 @@ pub fn Mention.sighting(self) -> Sighting {
   }
 }
 
+pub spec fn sightings_of(group: [Mention]) -> [Sighting] {
+  group.map(mention => mention.sighting())
+}
+
 // A mention as a reply shows it.
 pub data View {
   id: Id<Mentions>,
