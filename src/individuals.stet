@@ -116,8 +116,6 @@ data NewIndividual is Json { name: Name, mention_ids: MentionIds = [] }
 fn add_individual(researcher: Researcher, edit tx: Tx, new: NewIndividual) -> Created<Person> {
   error.check(Set.of(new.mention_ids).size == new.mention_ids.size, "A mention is listed twice.")
   joining = new.mention_ids.map(mention_id => mentions.find(edit tx, mention_id))
-  for mention in joining { mention.check_unattached() }
-
   individual = row.required(tx.execute_one<Individual>("""
     insert into {access.individuals_to_change(researcher)} (name, name_key)
     values ({new.name}, {unicode.name_key(new.name)}) returning *
@@ -130,11 +128,7 @@ fn add_individual(researcher: Researcher, edit tx: Tx, new: NewIndividual) -> Cr
 fn attach_mention(researcher: Researcher, edit tx: Tx, id: Int, mention_id: Int) -> Person {
   individual = find(edit tx, id)
   mention = mentions.find(edit tx, mention_id)
-  if mention.individual_id != some(id) {
-    mention.check_unattached()
-    attachments.add(edit tx, researcher, id, [mention])
-  }
-
+  if mention.individual_id != some(id) { attachments.add(edit tx, researcher, id, [mention]) }
   individual.with_evidence(edit tx)
 }
 
@@ -150,8 +144,7 @@ fn merge_individuals(researcher: Researcher, edit tx: Tx, id: Int, asked: Merge)
   error.check(asked.absorb != id, "An individual can't be merged with themselves.")
   survivor = find(edit tx, id)
   absorbed = find(edit tx, asked.absorb)
-  joining = attachments.evidence_for(edit tx, absorbed.id.value)
-  attachments.add(edit tx, researcher, id, joining)
+  attachments.merge(edit tx, researcher, id, absorbed.id.value)
 
   // Those whom they had absorbed move too, so that an old link never takes more than one hop.
   tx.must_change("""

@@ -43,6 +43,7 @@ test "a mention belongs to one individual" {
     expect ids(attach(rhys, ann, counted), "mentions") == [counted]
     expect is_conflict(attach(rhys, other, counted), "already_attached")
     expect is_conflict(propose(rhys, [counted]), "already_attached")
+    expect ids(rhys.get("/individuals"), "items") == [ann, other]
     expect rhys.get("/mentions/{counted}").int_at("individual_id") == ann
   })
 }

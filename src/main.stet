@@ -10,12 +10,20 @@ import server/db { Db, Tx }
 import server/http
 import ./access { Role }
 import ./accounts
+import ./attachments
 import ./censuses
 import ./contradictions
 import ./database
 import ./documents
 import ./individuals
 import ./mentions
+
+// Whose a mention is changes in just these three ways, whatever routes are added.
+claim never uses access.attachments_to_change except [
+  attachments.add,
+  attachments.merge,
+  attachments.remove,
+]
 
 fn add_routes(edit router: http.Router<Text>) {
   accounts.add_routes(edit router)
