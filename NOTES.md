@@ -8,7 +8,7 @@
 - **Who may read the study?** Anyone with an account, and nobody else.
 
 ## Rules that must always hold
-1. A mention belongs to at most one individual.
+1. A mention belongs to at most one individual, and only a merge moves it straight to another.
 2. What a volunteer transcribed never changes, and a merge loses no mention.
 3. Nobody appears twice in one census.
 4. Nobody is alive after their burial.

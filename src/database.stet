@@ -133,5 +133,19 @@ pub Migrations is db.Schema {
         where a.individual_id = individual.id)
         """,
     ),
+    db_rules.on_update(
+      "moves_only_by_merge",
+      "attachment",
+      """
+        new.mention_id = old.mention_id and exists (
+          select 1 from individual i
+          where i.id = old.individual_id and i.merged_into = new.individual_id)
+        """,
+    ),
+    db_rules.on_delete(
+      "merge_loses_no_mention",
+      "attachment",
+      "not exists (select 1 from individual i where i.id = old.individual_id and i.merged_into is not null)",
+    ),
   ]
 }

@@ -8,21 +8,23 @@ import ./scenes { census, entry, individual, mention, page, researcher, test_key
 with scenarios
 with Keys, keys.KeyChecks = test_keys()
 
-// Returns what the database says against a write, or none if it's saved.
-fn objection(statement: sql.Statement) -> Text? {
+// Returns what the database says against one transaction, or none if it's saved.
+fn objection(statements: [sql.Statement]) -> Text? {
   with db.Pool = db.new_pool(), db.Db = test_db.of_scene() {
-    db.transaction(tx => tx.execute(statement)) catch e { return e.operator_message() }
+    db.transaction(tx => for statement in statements { tx.execute(statement) }) catch e {
+      return e.operator_message()
+    }
   }
 
   none
 }
 
-fn breaks(rule: Str, statement: sql.Statement) -> Bool {
-  objection(statement) is some(said) and said.contains(rule)
+fn breaks(rule: Str, statements: [sql.Statement]) -> Bool {
+  objection(statements) is some(said) and said.contains(rule)
 }
 
-fn attaching(mention_id: Int, individual_id: Int) -> sql.Statement {
-  "insert into attachment (mention_id, individual_id) values ({mention_id}, {individual_id})"
+fn attaching(mention_id: Int, individual_id: Int) -> List<sql.Statement> {
+  ["insert into attachment (mention_id, individual_id) values ({mention_id}, {individual_id})"]
 }
 
 test "the database refuses an impossible person" {
@@ -42,11 +44,33 @@ test "the database refuses an impossible person" {
       "has_a_birth_year",
       attaching(mention(rhys, entry(rhys, "baptism", "1819-12-31")), ann),
     )
-    expect breaks(
-      "merge_leaves_no_mention",
+    expect breaks("merge_leaves_no_mention", [
       "update individual set merged_into = {other} where id = {ann}",
-    )
+    ])
     expect objection(attaching(mention(rhys, entry(rhys, "burial", "1851-03-30"), 31), ann)) is none
+  })
+}
+
+test "the database lets a mention move only to the survivor of a merge, and never get lost in one" {
+  with_server(() => {
+    rhys = researcher()
+    baptism = entry(rhys, "baptism", "1820-09-10")
+    (baptised, spare) = (mention(rhys, baptism), mention(rhys, baptism))
+    ann = individual(rhys, [baptised])
+    (survivor, bystander) = (individual(rhys, []), individual(rhys, []))
+
+    moving: sql.Statement = "update attachment set individual_id = {survivor}"
+    swapping: sql.Statement =
+      "update attachment set individual_id = {survivor}, mention_id = {spare}"
+    merging: sql.Statement = "update individual set merged_into = {survivor} where id = {ann}"
+    expect breaks("moves_only_by_merge", [moving])
+    expect breaks("moves_only_by_merge", [swapping, merging])
+    expect breaks("moves_only_by_merge", [
+      "update attachment set individual_id = {bystander}",
+      merging,
+    ])
+    expect breaks("merge_loses_no_mention", ["delete from attachment", merging])
+    expect objection([moving, merging]) is none
   })
 }
 
@@ -55,8 +79,8 @@ test "the database refuses to change a transcription" {
     rhys = researcher()
     _ = census(rhys, "1851-03-30")
     _ = mention(rhys, entry(rhys, "burial", "1860-05-01"), 40)
-    expect breaks("mention_is_final", "update mention set age = 41")
-    expect breaks("document_is_final", "update document set date = '1861-05-01'")
-    expect breaks("census_is_final", "update census set name = 'Another'")
+    expect breaks("mention_is_final", ["update mention set age = 41"])
+    expect breaks("document_is_final", ["update document set date = '1861-05-01'"])
+    expect breaks("census_is_final", ["update census set name = 'Another'"])
   })
 }
