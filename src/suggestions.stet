@@ -3,6 +3,7 @@
 import sql { Row }
 import server/db { Page, Tx }
 import ./attachments
+import ./criteria { Criteria }
 import ./grouping
 import ./mentions { Mention }
 import ./sightings { Sighting }
@@ -21,7 +22,7 @@ pub fn for_person(
 
   known = evidence.map(mention => mention.sighting())
   name_keys = evidence.map(mention => copy mention.name_key) + [copy name_key]
-  found = tx.page<Candidate>(candidates(known, name_keys), "rank, mention_id", wanted)
+  found = tx.page<Candidate>(candidates(Criteria(known), name_keys), "rank, mention_id", wanted)
   Page {
     items: found.items.map(candidate => confirmed(known, candidate.mention)),
     next: found.next,
@@ -34,31 +35,26 @@ fn confirmed(known: [Sighting], mention: Mention) -> mentions.View {
   mention.view()
 }
 
-fn candidates(known: [Sighting], name_keys: [Text]) -> sql.Rows<Candidate> {
+// The conditions are those of `Criteria.admits`, one for one.
+fn candidates(wanted: Criteria, name_keys: [Text]) -> sql.Rows<Candidate> {
   var rows: sql.Rows<Candidate> = """
     select *,
       case when name_key = any({name_keys}) then 0 else 2 end + (age is null)::int as rank
     from {mentions.with_documents()} m where individual_id is null
     """
 
-  census_ids = known.filter_map(seen => if seen.occasion is :census(id) { some(id) } else { none })
-  rows = rows.where("census_id is null or census_id <> all({census_ids})")
-
-  if known.first_where(seen => seen.occasion is :burial) is some(burial) {
-    rows = rows.where("date <= {burial.date}")
-  }
-
-  if known.max_by(seen => seen.date) is some(last) {
-    rows = rows.where("kind <> 'burial' or date >= {last.date}")
+  rows = rows.where("census_id is null or census_id <> all({wanted.census_ids})")
+  if wanted.buried_on is some(buried_on) { rows = rows.where("date <= {buried_on}") }
+  if wanted.last_seen is some(last_seen) {
+    rows = rows.where("kind <> 'burial' or date >= {last_seen}")
   }
 
   // `greatest` skips a null, so a mention with no age allows a birth up to its own year.
-  births = sightings.birth_range(known)
-  if births.earliest is some(earliest) {
+  if wanted.births.earliest is some(earliest) {
     rows = rows.where("date_part('year', date) - greatest(age - age_margin, 0) >= {earliest}")
   }
 
-  if births.latest is some(latest) {
+  if wanted.births.latest is some(latest) {
     rows = rows.where("age is null or date_part('year', date) - age - age_margin - 1 <= {latest}")
   }
 

@@ -1,0 +1,61 @@
+// What one more mention has to be like to fit a person, as a few bounds that a database can search
+// by.
+import time { Date }
+import ./grouping { could_be_one_person }
+import ./sightings { BirthRange, Sighting }
+
+pub data Criteria {
+  census_ids: List<Int>,  // those that the person is already in
+  buried_on: Date?,
+  last_seen: Date?,
+  births: BirthRange,
+}
+
+// The search in suggestions.stet has these same five conditions, in SQL.
+pub spec fn Criteria.admits(self, other: Sighting) -> Bool {
+  is_in_new_census = if other.occasion is :census(id) { not @census_ids.has(id) }
+  is_not_after_burial = if @buried_on is some(buried_on) { other.date <= buried_on }
+  is_not_buried_early = if @last_seen is some(last_seen) {
+    other.occasion is not :burial or other.date >= last_seen
+  }
+
+  youngest = if other.age is some(age) { max(age.years - age.margin, 0) } else { 0 }
+  is_not_too_old = if @births.earliest is some(earliest) { other.date.year - youngest >= earliest }
+  is_not_too_young = if @births.latest is some(latest) and other.age is some(age) {
+    other.date.year - age.years - age.margin - 1 <= latest
+  }
+
+  is_in_new_census
+    and is_not_after_burial
+    and is_not_buried_early
+    and is_not_too_old
+    and is_not_too_young
+}
+
+pub fn Criteria.new(known: [Sighting]) -> Criteria {
+  // They let through every mention that would fit, and no other.
+  claim every other: Sighting {
+    if could_be_one_person(known) { result.admits(other) == could_be_one_person(known + [other]) }
+  }
+
+  births = sightings.birth_range(known)
+
+  // If a birth year suits them all, then so does the last one that both ranges reach.
+  prove every other: Sighting {
+    common = births.overlap(other.births())
+    if not common.is_empty() {
+      every seen in known + [other] { seen.allows(common.latest else 0) }
+    }
+  }
+
+  Criteria {
+    census_ids: known.filter_map(seen => if seen.occasion is :census(id) {
+      some(id)
+    } else {
+      none
+    }),
+    buried_on: known.first_where(seen => seen.occasion is :burial)?.date,
+    last_seen: known.max_by(seen => seen.date)?.date,
+    births,
+  }
+}
