@@ -1,8 +1,10 @@
 // Tests of the whole server: against a plain model, and with requests that nobody thought of.
+import json
 import server/access_test { Customer }
 import server/request_search
 import server/scenarios { Reply, TestClient, kill, start }
 import server/test_db
+import ./plain { Entry, is_possible, transcribe_all }
 import ./scenes {
   attach, census, created, detach, entry, ids, individual, mention, merge, page, researcher,
   test_keys, volunteer, with_server,
@@ -11,50 +13,7 @@ import ./scenes {
 with scenarios
 with Keys, keys.KeyChecks = test_keys()
 
-// ## A model, written from the spec's words
-
-// They're close together, so that mentions often clash and often only just fit. The two pages of
-// 1851 are one census.
-table Source    | kind: Str | year: Int | day: Str {
-  early_baptism | "baptism" | 1848      | "12-31"
-  late_baptism  | "baptism" | 1851      | "03-31"
-  first_page    | "census"  | 1851      | "03-30"
-  second_page   | "census"  | 1851      | "03-30"
-  next_census   | "census"  | 1852      | "01-01"
-  early_burial  | "burial"  | 1851      | "03-30"
-  late_burial   | "burial"  | 1853      | "06-01"
-}
-
-fn Source.date(self) -> Text { "{@year}-{@day}" }
-
-type SmallAge = Int where 0 <= it <= 5
-data Entry { source: Source, age: SmallAge?, is_rough: Bool }
-
-fn Entry.margin(self) -> Int {
-  if @is_rough and @age is not none { 1 } else { 0 }
-}
-
-fn Entry.allows(self, born: Int) -> Bool {
-  stated = @age else return born <= @source.year
-  [@source.year - born, @source.year - born - 1].any(
-    age => age >= 0 and (age - stated).abs() <= @margin()
-  )
-}
-
-// No age in these tests reaches back to this year, so it stands for an open end.
-const long_ago = 1840
-
-fn birth_years(group: [Entry]) -> List<Int> {
-  List.filled_by(20, i => long_ago + i).filter(year => group.all(seen => seen.allows(year)))
-}
-
-fn is_possible(group: [Entry]) -> Bool {
-  census_dates = group.filter(seen => seen.source.kind == "census").map(seen => seen.source.date())
-  burials = group.filter(seen => seen.source.kind == "burial")
-  Set.of(census_dates).size == census_dates.size
-    and burials.all(burial => group.all(seen => seen.source.date() <= burial.source.date()))
-    and not birth_years(group).is_empty()
-}
+// ## A model of who has which mention
 
 // Mentions and people are numbered from 0 here, and from 1 by the server.
 type Model { entries: List<Entry>, owners: List<Int?>, merged: Set<Int> = Set() }
@@ -102,10 +61,8 @@ fn Model.expect_page(self, person: Int, shown: Reply) {
     return
   }
 
-  (evidence, years) = (@evidence(person), birth_years(@evidence(person)))
-  earliest = if years[0] == long_ago { "null" } else { "{years[0]}" }
-  latest = if evidence.is_empty() { "null" } else { "{years[years.size - 1]}" }
-  expect shown.json_at("birth_range") == "\{\"earliest\":{earliest},\"latest\":{latest}}"
+  evidence = @evidence(person)
+  expect json.decode<plain.Range>(shown.json_at("birth_range")) == plain.birth_range(evidence)
   expect ids(shown, "mentions").sorted() == @held_by(person).map(at => at + 1)
 
   fitting = @held_by(none).filter(at => is_possible(evidence + [@entries[at]]))
@@ -113,21 +70,6 @@ fn Model.expect_page(self, person: Int, shown: Reply) {
 }
 
 // ## The server against the model
-
-fn transcribe_all(by: TestClient, entries: [Entry]) {
-  censuses = [census(by, Source.first_page.date()), census(by, Source.next_census.date())]
-  document_ids = Source.all.map(source => match source {
-    :first_page | :second_page => page(by, censuses[0], source.name)
-    :next_census => page(by, censuses[1])
-    else => entry(by, source.kind, source.date())
-  })
-
-  for seen in entries {
-    age = seen.age.map(years => "{years}") else "null"
-    body = "\{\"name\":\"Ann Quill\",\"age\":{age},\"age_margin\":{seen.margin()}}"
-    _ = created(by.post("/documents/{document_ids[Int(seen.source)]}/mentions", body))
-  }
-}
 
 const people = 3
 const entry_count = 10

@@ -1,0 +1,96 @@
+// The rules again, plainly and from the spec's words, for a few documents. It shares no code with
+// the server, so that tests can compare the two.
+import json { Json }
+import server/scenarios { TestClient }
+import ./scenes { census_body, created, entry_body, page_body }
+
+// They're close together, so that mentions often clash and often only just fit. The two pages are
+// of one census, and its rival is another that was taken on the same night.
+pub table Source | kind: Str | census: Str | year: Int | day: Str {
+  early_baptism  | "baptism" | ""          | 1848      | "12-31"
+  late_baptism   | "baptism" | ""          | 1851      | "03-31"
+  first_page     | "census"  | "East 1851" | 1851      | "03-30"
+  second_page    | "census"  | "East 1851" | 1851      | "03-30"
+  rival_census   | "census"  | "West 1851" | 1851      | "03-30"
+  next_census    | "census"  | "East 1852" | 1852      | "01-01"
+  early_burial   | "burial"  | ""          | 1851      | "03-30"
+  copied_burial  | "burial"  | ""          | 1851      | "03-30"
+  late_burial    | "burial"  | ""          | 1853      | "06-01"
+}
+
+pub fn Source.date(self) -> Text { "{@year}-{@day}" }
+
+pub type SmallAge = Int where 0 <= it <= 5
+pub type SmallMargin = Int where 0 <= it <= 3
+pub data Stated { years: SmallAge, margin: SmallMargin }
+pub data Entry { source: Source, age: Stated? }
+
+fn Entry.allows(self, born: Int) -> Bool {
+  stated = @age else return born <= @source.year
+  [@source.year - born, @source.year - born - 1].any(
+    age => age >= 0 and (age - stated.years).abs() <= stated.margin
+  )
+}
+
+// No age in these tests reaches back to this year, so it stands for an open end.
+const long_ago = 1835
+
+fn birth_years(group: [Entry]) -> List<Int> {
+  List.filled_by(20, i => long_ago + i).filter(year => group.all(seen => seen.allows(year)))
+}
+
+pub data Range is Json { earliest: Int?, latest: Int? }
+
+pub fn birth_range(group: [Entry]) -> Range {
+  years = birth_years(group)
+  Range {
+    earliest: if years[0] == long_ago { none } else { years[0] },
+    latest: if group.is_empty() { none } else { years[years.size - 1] },
+  }
+}
+
+// Returns the name of each rule that one person with these mentions would break.
+pub fn broken_rules(group: [Entry]) -> List<Text> {
+  var broken = List<Text>()
+  censuses = group.filter(seen => seen.source.kind == "census").map(seen => seen.source.census)
+  if Set.of(censuses).size < censuses.size { broken.push("same_census") }
+  for burial in group.filter(seen => seen.source.kind == "burial") {
+    for later in group.filter(seen => seen.source.date() > burial.source.date()) {
+      broken.push(if later.source.kind == "burial" { "buried_twice" } else { "alive_after_burial" })
+    }
+  }
+
+  if birth_years(group).is_empty() { broken.push("no_common_birth_year") }
+  broken
+}
+
+pub fn is_possible(group: [Entry]) -> Bool { broken_rules(group).is_empty() }
+
+// Adds every source, with its name as its title, and then the entries. They get the ids from 1 up.
+pub fn transcribe_all(by: TestClient, entries: [Entry]) {
+  var census_ids = Map<Text, Int>()
+  var document_ids = List<Int>()
+  for source in Source.all {
+    body = if source.kind == "census" {
+      census_id = census_ids.get_or_insert_by(
+        source.census,
+        () => created(by.post("/censuses", census_body(source.census, source.date()))),
+      )
+      page_body(source.name, census_id)
+    } else {
+      entry_body(source.kind, source.name, source.date())
+    }
+
+    document_ids.push(created(by.post("/documents", body)))
+  }
+
+  for at, seen in entries {
+    var body = json.object().put("name", "Ann Quill")
+    if seen.age is some(age) {
+      body = body.put("age", age.years).put("age_margin", age.margin)
+    }
+
+    path = "/documents/{document_ids[Int(seen.source)]}/mentions"
+    expect created(by.post(path, body.finish())) == at + 1
+  }
+}
