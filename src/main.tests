@@ -1,13 +1,13 @@
 // Tests of the whole server: against a plain model, and with requests that nobody thought of.
-import json
+import json { Json }
 import server/access_test { Customer }
 import server/request_search
 import server/scenarios { Reply, TestClient, kill, start }
 import server/test_db
 import ./plain { Entry, is_possible, transcribe_all }
 import ./scenes {
-  attach, census, created, detach, entry, ids, individual, mention, merge, page, researcher,
-  test_keys, volunteer, with_server,
+  attach, census, created, detach, entry, ids, individual, is_conflict, mention, merge, page,
+  researcher, test_keys, volunteer, with_server,
 }
 
 with scenarios
@@ -24,35 +24,82 @@ fn Model.held_by(self, owner: Int?) -> List<Int> {
 
 fn Model.evidence(self, person: Int) -> List<Entry> { @held_by(person).map(at => @entries[at]) }
 
-// Each of these returns the status that the server should give.
-fn Model.give(edit self, person: Int, joining: [Int]) -> Int {
-  if not is_possible(@evidence(person) + joining.map(at => @entries[at])) { return 409 }
+// A contradiction holds all of the mentions that would have been one person's.
+type Answer = status(Int) | conflict(Text) | contradiction(List<Int>)
+
+// Each of these returns the answer that the server should give.
+fn Model.give(edit self, person: Int, joining: [Int]) -> Answer {
+  group = @held_by(person) + joining
+  if not is_possible(group.map(at => @entries[at])) { return :contradiction(group) }
   for at in joining { @owners[at] = person }
-  200
+  :status(200)
 }
 
-fn Model.attach(edit self, person: Int, at: Int) -> Int {
-  if @merged.has(person) { return 409 }
+fn Model.attach(edit self, person: Int, at: Int) -> Answer {
+  if @merged.has(person) { return :conflict("merged") }
   if @owners[at] is some(owner) {
-    return if owner == person { 200 } else { 409 }
+    return if owner == person { :status(200) } else { :conflict("already_attached") }
   }
 
   @give(person, [at])
 }
 
-fn Model.detach(edit self, person: Int, at: Int) -> Int {
-  if @merged.has(person) { return 409 }
-  if @owners[at] != some(person) { return 404 }
+fn Model.detach(edit self, person: Int, at: Int) -> Answer {
+  if @merged.has(person) { return :conflict("merged") }
+  if @owners[at] != some(person) { return :status(404) }
   @owners[at] = none
-  200
+  :status(200)
 }
 
-fn Model.merge(edit self, survivor: Int, absorbed: Int) -> Int {
-  if survivor == absorbed { return 400 }
-  if @merged.has(survivor) or @merged.has(absorbed) { return 409 }
-  status = @give(survivor, @held_by(absorbed))
-  if status == 200 { @merged.add(absorbed) }
-  status
+fn Model.merge(edit self, survivor: Int, absorbed: Int) -> Answer {
+  if survivor == absorbed { return :status(400) }
+  if @merged.has(survivor) or @merged.has(absorbed) { return :conflict("merged") }
+  answer = @give(survivor, @held_by(absorbed))
+  if answer is :status(200) { @merged.add(absorbed) }
+  answer
+}
+
+// ## Comparing replies with it
+
+data ShownDocument { kind: Text, title: Text, date: Text }
+data Side { id: Int, birth_range: plain.Range, document: ShownDocument }
+data NamedClash { reason: Text, mentions: [Side; 2] }
+data Refusal is Json { clash_count: Int, clashes: List<NamedClash> }
+
+fn Model.side(self, at: Int) -> Side {
+  source = @entries[at].source
+  Side {
+    id: at + 1,
+    birth_range: plain.birth_range([@entries[at]]),
+    document: ShownDocument { kind: source.kind, title: source.name, date: source.date() },
+  }
+}
+
+// No group here has more than 50 pairs, so each that clashes has to be listed.
+fn Model.expect_clashes(self, group: [Int], refusal: Refusal) {
+  var named = List<(Int, Int)>()
+  for clash in refusal.clashes {
+    (a, b) = (clash.mentions[0].id - 1, clash.mentions[1].id - 1)
+    expect clash.mentions == [@side(a), @side(b)]
+    expect plain.broken_rules([@entries[a], @entries[b]]).has(clash.reason)
+    named.push((min(a, b), max(a, b)))
+  }
+
+  clashing = group.flat_map(
+    a => group.filter(b => a < b and not is_possible([@entries[a], @entries[b]])).map(b => (a, b))
+  )
+  expect named.sorted() == clashing.sorted() and refusal.clash_count == clashing.size
+}
+
+fn Model.expect_answer(self, answer: Answer, reply: Reply) {
+  match answer {
+    :status(status) => expect reply.status() == status
+    :conflict(code) => expect is_conflict(reply, code)
+    :contradiction(group) => {
+      expect is_conflict(reply, "contradiction")
+      @expect_clashes(group, json.decode<Refusal>(reply.body))
+    }
+  }
 }
 
 fn Model.expect_page(self, person: Int, shown: Reply) {
@@ -92,18 +139,18 @@ test "the server agrees with a plain model" (
     var model = Model { entries: copy entries[..], owners: entries.map(_ => none) }
     openings = List.filled_by(people, person => Action.attach(person, firsts[person]))
     for action in openings + actions {
-      match action {
-        :attach(person, at) =>
-          expect attach(rhys, person + 1, at + 1).status() == model.attach(person, at)
-        :detach(person, at) =>
-          expect detach(rhys, person + 1, at + 1).status() == model.detach(person, at)
-        :merge(a, b) => expect merge(rhys, a + 1, b + 1).status() == model.merge(a, b)
+      (answer, reply) = match action {
+        :attach(person, at) => (model.attach(person, at), attach(rhys, person + 1, at + 1))
+        :detach(person, at) => (model.detach(person, at), detach(rhys, person + 1, at + 1))
+        :merge(a, b) => (model.merge(a, b), merge(rhys, a + 1, b + 1))
         :crash => {
           kill()
           start([])
+          (Answer.status(200), rhys.get("/individuals"))
         }
       }
 
+      model.expect_answer(answer, reply)
       for person in 0..people {
         model.expect_page(person, rhys.get("/individuals/{person + 1}"))
       }
