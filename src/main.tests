@@ -7,7 +7,7 @@ import server/test_db
 import ./plain { Entry, is_possible, transcribe_all }
 import ./scenes {
   attach, census, created, detach, entry, ids, individual, is_conflict, mention, merge, page,
-  researcher, test_keys, volunteer, with_server,
+  propose, researcher, suggested, test_keys, volunteer, with_server,
 }
 
 with scenarios
@@ -15,14 +15,26 @@ with Keys, keys.KeyChecks = test_keys()
 
 // ## A model of who has which mention
 
-// Mentions and people are numbered from 0 here, and from 1 by the server.
-type Model { entries: List<Entry>, owners: List<Int?>, merged: Set<Int> = Set() }
+// Mentions are numbered from 0 here, and from 1 by the server. People go by the server's ids.
+type Model {
+  entries: List<Entry>,
+  owners: List<Int?>,
+  withdrawn: Set<Int> = Set(),
+  people: List<Int> = [],
+  merged: Map<Int, Int> = Map(),  // to whoever absorbed them
+}
 
 fn Model.held_by(self, owner: Int?) -> List<Int> {
-  List.filled_by(@owners.size, at => at).filter(at => @owners[at] == owner)
+  List
+    .filled_by(@owners.size, at => at)
+    .filter(at => @owners[at] == owner and not @withdrawn.has(at))
 }
 
 fn Model.evidence(self, person: Int) -> List<Entry> { @held_by(person).map(at => @entries[at]) }
+
+fn Model.suggestions(self, person: Int) -> List<Int> {
+  plain.suggestions(@evidence(person), @entries, @held_by(none))
+}
 
 // A contradiction holds all of the mentions that would have been one person's.
 type Answer = status(Int) | conflict(Text) | contradiction(List<Int>)
@@ -35,8 +47,19 @@ fn Model.give(edit self, person: Int, joining: [Int]) -> Answer {
   :status(200)
 }
 
+fn Model.create(edit self, person: Int, joining: [Int]) -> Answer {
+  if Set.of(joining).size < joining.size { return :status(400) }
+  if joining.any(at => @withdrawn.has(at)) { return :status(404) }
+  if joining.any(at => @owners[at] is not none) { return :conflict("already_attached") }
+  answer = @give(person, joining)
+  if answer is not :status(200) { return answer }
+  @people.push(person)
+  :status(201)
+}
+
 fn Model.attach(edit self, person: Int, at: Int) -> Answer {
   if @merged.has(person) { return :conflict("merged") }
+  if @withdrawn.has(at) { return :status(404) }
   if @owners[at] is some(owner) {
     return if owner == person { :status(200) } else { :conflict("already_attached") }
   }
@@ -55,8 +78,19 @@ fn Model.merge(edit self, survivor: Int, absorbed: Int) -> Answer {
   if survivor == absorbed { return :status(400) }
   if @merged.has(survivor) or @merged.has(absorbed) { return :conflict("merged") }
   answer = @give(survivor, @held_by(absorbed))
-  if answer is :status(200) { @merged.add(absorbed) }
+  if answer is :status(200) { @merged[absorbed] = survivor }
   answer
+}
+
+fn Model.withdraw(edit self, at: Int) -> Answer {
+  if @withdrawn.has(at) { return :status(404) }
+  if @owners[at] is not none { return :conflict("already_attached") }
+  @withdrawn.add(at)
+  :status(204)
+}
+
+fn Model.last_survivor(self, person: Int) -> Int {
+  @last_survivor(@merged.get(person) else return person)
 }
 
 // ## Comparing replies with it
@@ -102,59 +136,130 @@ fn Model.expect_answer(self, answer: Answer, reply: Reply) {
   }
 }
 
-fn Model.expect_page(self, person: Int, shown: Reply) {
+data ShownMention is Json {
+  id: Int,
+  name: Text,
+  age: Int?,
+  age_margin: Int,
+  individual_id: Int?,
+  birth_range: plain.Range,
+  document: ShownDocument,
+}
+
+data ShownPerson is Json { id: Int, birth_range: plain.Range, mentions: List<ShownMention> }
+
+fn Model.mention(self, at: Int) -> ShownMention {
+  (seen, side) = (@entries[at], @side(at))
+  ShownMention {
+    id: side.id,
+    name: seen.name.text,
+    age: seen.age?.years,
+    age_margin: seen.age?.margin else 0,
+    individual_id: @owners[at],
+    birth_range: side.birth_range,
+    document: side.document,
+  }
+}
+
+fn Model.expect_page(self, by: TestClient, person: Int) {
+  shown = by.get("/individuals/{person}")
   if @merged.has(person) {
     expect shown.status() == 308
+      and shown.header("location") == "/individuals/{@last_survivor(person)}"
     return
   }
 
   evidence = @evidence(person)
-  expect json.decode<plain.Range>(shown.json_at("birth_range")) == plain.birth_range(evidence)
-  expect ids(shown, "mentions").sorted() == @held_by(person).map(at => at + 1)
+  expect json.decode<ShownPerson>(shown.body) == ShownPerson {
+    id: person,
+    birth_range: plain.birth_range(evidence),
+    mentions: @held_by(person).sorted_by(at => @entries[at].source.date()).map(at => @mention(at)),
+  }
 
-  fitting = @held_by(none).filter(at => is_possible(evidence + [@entries[at]]))
-  expect ids(shown, "suggestions.items").sorted() == fitting.map(at => at + 1)
+  expect ids(shown, "suggestions.items") == @suggestions(person)
 }
 
 // ## The server against the model
 
-const people = 3
 const entry_count = 10
 
-type Person = Int where 0 <= it < people
+// An action picks one of the people so far, going round again if there are too few.
+type Pick = Int where 0 <= it < 6
 type Position = Int where 0 <= it < entry_count
-type Action = attach(Person, Position) | detach(Person, Position) | merge(Person, Person) | crash
+type Positions = List<Position> where it.size <= 5
+
+type Action =
+  | create(Positions)
+  | attach(Pick, Position)
+  | detach(Pick, Position)
+  | merge(Pick, Pick)
+  | withdraw(Position)
+  | crash
+
+fn Model.person(self, pick: Pick) -> Int { @people[pick % @people.size] }
+
+fn Model.send(self, by: TestClient, action: Action) -> Reply {
+  match action {
+    :create(joining) => propose(by, joining.map(at => at + 1))
+    :attach(pick, at) => attach(by, @person(pick), at + 1)
+    :detach(pick, at) => detach(by, @person(pick), at + 1)
+    :merge(a, b) => merge(by, @person(a), @person(b))
+    :withdraw(at) => by.delete("/mentions/{at + 1}")
+    :crash => {
+      kill()
+      start([])
+      by.get("/individuals")
+    }
+  }
+}
+
+// All that it takes from the reply is a new person's id, since a refusal may have used one up.
+fn Model.apply(edit self, action: Action, reply: Reply) -> Answer {
+  match action {
+    :create(joining) => @create(
+      if reply.status() == 201 { reply.int_at("id") } else { 0 },
+      joining.map(at => Int(at)),
+    )
+    :attach(pick, at) => @attach(@person(pick), at)
+    :detach(pick, at) => @detach(@person(pick), at)
+    :merge(a, b) => @merge(@person(a), @person(b))
+    :withdraw(at) => @withdraw(at)
+    :crash => :status(200)
+  }
+}
+
+fn Model.run(edit self, by: TestClient, actions: [Action]) {
+  for action in actions {
+    reply = @send(by, action)
+    answer = @apply(action, reply)
+    @expect_answer(answer, reply)
+    for person in @people { @expect_page(by, person) }
+  }
+
+  for person in @people.filter(id => not @merged.has(id)) {
+    expect suggested(by, person, limit: 2) == @suggestions(person)
+  }
+}
+
+// Starts a study with three people, who are each offered one mention.
+fn Model.new(by: TestClient, entries: [Entry], firsts: [Position; 3]) -> Model {
+  transcribe_all(by, entries)
+  people = List.filled_by(3, _ => individual(by, []))
+  var model = Model { entries: copy entries, owners: entries.map(_ => none), people }
+  model.run(by, List.filled_by(3, pick => Action.attach(pick, firsts[pick])))
+  model
+}
 
 test "the server agrees with a plain model" (
   entries: [Entry; entry_count],
-  firsts: [Position; people],
-  actions: [Action; 12],
+  firsts: [Position; 3],
+  actions: [Action; 18],
 ) {
   set_time_limit(5m)
   with_server(() => {
     rhys = researcher()
-    transcribe_all(rhys, entries)
-    for _ in 0..people { _ = individual(rhys, []) }
-
-    var model = Model { entries: copy entries[..], owners: entries.map(_ => none) }
-    openings = List.filled_by(people, person => Action.attach(person, firsts[person]))
-    for action in openings + actions {
-      (answer, reply) = match action {
-        :attach(person, at) => (model.attach(person, at), attach(rhys, person + 1, at + 1))
-        :detach(person, at) => (model.detach(person, at), detach(rhys, person + 1, at + 1))
-        :merge(a, b) => (model.merge(a, b), merge(rhys, a + 1, b + 1))
-        :crash => {
-          kill()
-          start([])
-          (Answer.status(200), rhys.get("/individuals"))
-        }
-      }
-
-      model.expect_answer(answer, reply)
-      for person in 0..people {
-        model.expect_page(person, rhys.get("/individuals/{person + 1}"))
-      }
-    }
+    var model = Model(rhys, entries, firsts)
+    model.run(rhys, actions)
   })
 }
 

@@ -23,7 +23,14 @@ pub fn Source.date(self) -> Text { "{@year}-{@day}" }
 pub type SmallAge = Int where 0 <= it <= 5
 pub type SmallMargin = Int where 0 <= it <= 3
 pub data Stated { years: SmallAge, margin: SmallMargin }
-pub data Entry { source: Source, age: Stated? }
+
+pub table Name | text: Str {
+  ann          | "Ann Quill"
+  hannah       | "Hannah Quill"
+  john         | "John Quill"
+}
+
+pub data Entry { source: Source, age: Stated?, name: Name = :ann }
 
 fn Entry.allows(self, born: Int) -> Bool {
   stated = @age else return born <= @source.year
@@ -66,6 +73,15 @@ pub fn broken_rules(group: [Entry]) -> List<Text> {
 
 pub fn is_possible(group: [Entry]) -> Bool { broken_rules(group).is_empty() }
 
+// Returns the ids of the `free` entries that should be suggested for an Ann Quill, best first.
+pub fn suggestions(evidence: [Entry], entries: [Entry], free: [Int]) -> List<Int> {
+  names = evidence.map(seen => seen.name) + [Name.ann]
+  free
+    .filter(at => is_possible(evidence + [entries[at]]))
+    .sorted_by(at => (not names.has(entries[at].name), entries[at].age is none, at))
+    .map(at => at + 1)
+}
+
 // Adds every source, with its name as its title, and then the entries. They get the ids from 1 up.
 pub fn transcribe_all(by: TestClient, entries: [Entry]) {
   var census_ids = Map<Text, Int>()
@@ -85,7 +101,7 @@ pub fn transcribe_all(by: TestClient, entries: [Entry]) {
   }
 
   for at, seen in entries {
-    var body = json.object().put("name", "Ann Quill")
+    var body = json.object().put("name", seen.name.text)
     if seen.age is some(age) {
       body = body.put("age", age.years).put("age_margin", age.margin)
     }

@@ -1,6 +1,6 @@
 // What the routes' tests share. They run the real server beside an empty database, on a simulated
 // network and clock.
-import json
+import json { Json }
 import keys { FakeKeys }
 import server/db { Schema }
 import server/scenarios { Reply, TestClient, as_user }
@@ -105,4 +105,20 @@ pub fn detach(by: TestClient, individual_id: Int, mention_id: Int) -> Reply {
 
 pub fn merge(by: TestClient, survivor: Int, absorbed: Int) -> Reply {
   by.post("/individuals/{survivor}/merge", json.object().put("absorb", absorbed).finish())
+}
+
+data Listed { id: Int }
+data Suggestions { items: List<Listed>, next: Text? = none }
+data PersonPage is Json { suggestions: Suggestions }
+
+// Returns the ids of all of a person's suggestions, which it reads `limit` at a time.
+pub fn suggested(by: TestClient, individual_id: Int, limit: Int = 100) -> List<Int> {
+  var found = List<Int>(), after = ""
+  loop {
+    reply = by.get("/individuals/{individual_id}?limit={limit}&after={after}")
+    shown = json.decode<PersonPage>(reply.body).suggestions
+    found += shown.items.map(item => item.id)
+    after = shown.next else return found
+    expect shown.items.size == limit
+  }
 }

@@ -1,15 +1,12 @@
 import keys
-import server/scenarios { TestClient }
+import server/scenarios
 import ./scenes {
-  attach, census, detach, entry, ids, individual, mention, page, researcher, test_keys, with_server,
+  attach, census, detach, entry, ids, individual, mention, page, researcher, suggested, test_keys,
+  with_server,
 }
 
 with scenarios
 with Keys, keys.KeyChecks = test_keys()
-
-fn suggested(by: TestClient, individual_id: Int) -> List<Int> {
-  ids(by.get("/individuals/{individual_id}"), "suggestions.items")
-}
 
 test "a page suggests just the unattached mentions that would fit" {
   with_server(() => {
