@@ -3,6 +3,7 @@ import keys
 import sql
 import server/scenarios
 import server/test_db
+import ./plain
 import ./scenes { census, entry, individual, mention, page, researcher, test_keys, with_server }
 
 with scenarios
@@ -48,6 +49,37 @@ test "the database refuses an impossible person" {
       "update individual set merged_into = {other} where id = {ann}",
     ])
     expect objection(attaching(mention(rhys, entry(rhys, "burial", "1851-03-30"), 31), ann)) is none
+  })
+}
+
+table rule_against(broken: Str) -> Str {
+  "same_census"          => "once_in_each_census"
+  "no_common_birth_year" => "has_a_birth_year"
+  else                   => "never_after_burial"
+}
+
+// No route sends it an impossible person, so no other test would notice a rule that's too loose.
+test "the database's rules agree with the plain ones" {
+  set_time_limit(5m)
+  with_server(() => {
+    (rhys, entries) = (researcher(), plain.every_entry())
+    plain.transcribe_all(rhys, entries)
+    ann = individual(rhys, [])
+    for b, second in entries {
+      for a, first in entries[..b] {
+        // It's enough to pair every two sources with no ages, and every two ages in two baptisms.
+        are_ageless = first.age is none and second.age is none
+        are_baptisms = first.source.kind == "baptism" and second.source.kind == "baptism"
+        if not (are_ageless or are_baptisms) { continue }
+
+        said = objection(["delete from attachment"] + attaching(a + 1, ann) + attaching(b + 1, ann))
+        broken = plain.broken_rules([first, second])
+        expect (said is none) == broken.is_empty()
+        if said is some(words) {
+          expect broken.any(rule => words.contains(rule_against(rule)))
+        }
+      }
+    }
   })
 }
 

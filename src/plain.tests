@@ -73,6 +73,21 @@ pub fn broken_rules(group: [Entry]) -> List<Text> {
 
 pub fn is_possible(group: [Entry]) -> Bool { broken_rules(group).is_empty() }
 
+// Each source with no age, and with a spread of ages and margins.
+pub fn every_entry() -> List<Entry> {
+  var entries = List<Entry>()
+  for source in Source.all {
+    entries.push(Entry { source, age: none })
+    for years in [0, 1, 2, 5] {
+      for margin in [0, 1, 3] {
+        entries.push(Entry { source, age: Stated { years, margin } })
+      }
+    }
+  }
+
+  entries
+}
+
 // Returns the ids of the `free` entries that should be suggested for an Ann Quill, best first.
 pub fn suggestions(evidence: [Entry], entries: [Entry], free: [Int]) -> List<Int> {
   names = evidence.map(seen => seen.name) + [Name.ann]

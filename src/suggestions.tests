@@ -1,5 +1,6 @@
 import keys
 import server/scenarios
+import ./plain
 import ./scenes {
   attach, census, detach, entry, ids, individual, mention, page, researcher, suggested, test_keys,
   with_server,
@@ -42,6 +43,25 @@ test "a page suggests just the unattached mentions that would fit" {
     // She's now known to be born in 1821, and has her place in the 1861 census.
     expect attach(rhys, ann, fitting[0]).status() == 200
     expect suggested(rhys, ann) == [fitting[3]]
+  })
+}
+
+// Each bound of the search comes from one mention, so pairs reach both sides of them all.
+test "the search agrees with the plain rules on every pair of mentions" {
+  set_time_limit(5m)
+  with_server(() => {
+    (rhys, entries) = (researcher(), plain.every_entry())
+    plain.transcribe_all(rhys, entries)
+    (ann, all) = (individual(rhys, []), List.filled_by(entries.size, at => at))
+
+    // That's more than the largest page.
+    expect entries.size > 100 and suggested(rhys, ann) == plain.suggestions([], entries, all)
+    for held in all {
+      expect attach(rhys, ann, held + 1).status() == 200
+      expect suggested(rhys, ann)
+        == plain.suggestions([entries[held]], entries, all.filter(at => at != held))
+      expect detach(rhys, ann, held + 1).status() == 200
+    }
   })
 }
 
