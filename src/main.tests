@@ -1,5 +1,7 @@
 // Tests of the whole server: against a plain model, and with requests that nobody thought of.
+import arrays
 import json { Json }
+import tasks
 import server/access_test { Customer }
 import server/request_search
 import server/scenarios { Reply, TestClient, kill, start }
@@ -260,6 +262,80 @@ test "the server agrees with a plain model" (
     rhys = researcher()
     var model = Model(rhys, entries, firsts)
     model.run(rhys, actions)
+  })
+}
+
+// ## Several researchers at once
+
+fn Answer.is_given_by(self, reply: Reply) -> Bool {
+  match self {
+    :status(status) => reply.status() == status
+    :conflict(code) => is_conflict(reply, code)
+    :contradiction(_) => is_conflict(reply, "contradiction")
+  }
+}
+
+data ShownMentions is Json { items: List<ShownMention> }
+
+// Racers pick only the first three people and five mentions, so that they often meet.
+type Contested = Int where 0 <= it < 5
+type Founder = Int where 0 <= it < 3
+
+type Racing =
+  | create(Contested, Contested)
+  | attach(Founder, Contested)
+  | detach(Founder, Contested)
+  | merge(Founder, Founder)
+  | withdraw(Contested)
+
+fn Racing.action(self) -> Action {
+  match self {
+    :create(a, b) => :create([a, b])
+    :attach(pick, at) => :attach(pick, at)
+    :detach(pick, at) => :detach(pick, at)
+    :merge(a, b) => :merge(a, b)
+    :withdraw(at) => :withdraw(at)
+  }
+}
+
+const orders_of_three: [[Int; 3]] = [
+  [0, 1, 2],
+  [0, 2, 1],
+  [1, 0, 2],
+  [1, 2, 0],
+  [2, 0, 1],
+  [2, 1, 0],
+]
+
+test "requests that race end as they would have one at a time" (
+  entries: [Entry; 5],
+  firsts: [Contested; 3],
+  rounds: [[Racing; 3]; 4],
+) {
+  set_time_limit(5m)
+  with_server(() => {
+    rhys = researcher()
+    var model = Model(rhys, entries, arrays.map(firsts, at => Position(at)))
+    for round in rounds {
+      actions = round.map(racing => racing.action())
+      before = copy model
+      replies = tasks.map_index(3, i => before.send(rhys, actions[i]))
+      stored = json.decode<ShownMentions>(rhys.get("/mentions").body).items
+
+      explanations = orders_of_three.filter_map(order => {
+        var after = copy before
+        for i in order {
+          if not after.apply(actions[i], replies[i]).is_given_by(replies[i]) { return none }
+        }
+
+        kept = List.filled_by(entries.size, at => at).filter(at => not after.withdrawn.has(at))
+        if kept.map(at => after.mention(at)) == stored { some(after) } else { none }
+      })
+
+      expect not explanations.is_empty()
+      model = explanations[0]
+      for person in model.people { model.expect_page(rhys, person) }
+    }
   })
 }
 
