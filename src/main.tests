@@ -347,6 +347,7 @@ fn set_up(name: Str) -> Customer {
   _ = created(rhys.post("/censuses", scenes.census_body("{name}'s spare", "1861-04-07")))
   folio = page(vera, census_id, name)
   _ = page(vera, census_id, "{name}'s spare")
+  _ = page(rhys, census_id, "{name} senior's spare")
   burial =
     created(vera.post("/documents", scenes.entry_body("burial", "{name}'s burial", "1860-05-01")))
   found = [folio, burial, burial, folio].map(document_id => mention(vera, document_id, name: name))
@@ -354,15 +355,46 @@ fn set_up(name: Str) -> Customer {
   (ann, anne) = (individual(rhys, found[..1]), individual(rhys, found[1..2]))
   _ = attach(rhys, ann, found[2])
   _ = detach(rhys, ann, found[2])
+  _ = attach(rhys, ann, found[2])
   _ = merge(rhys, ann, anne)
-  _ = individual(rhys, [])
+
+  // A merge only works once, so the tests need some who are still apart.
+  apart = List.filled_by(4, _ => individual(rhys, []))
+  _ = merge(rhys, apart[0], apart[1])
   _ = vera.delete("/mentions/{mention(vera, burial)}")
+  _ = mention(rhys, burial, name: "{name} senior")
+  vera_id = vera.get("/mentions/{found[0]}").int_at("added_by")
+
+  // These end up unattached, so the test can copy the request that grouped them.
+  pair = [mention(vera, burial, name: name), mention(vera, burial, name: name)]
+  hannah = individual(rhys, pair)
+  for mention_id in pair { _ = detach(rhys, hannah, mention_id) }
+
+  // It can't make up a cursor.
+  for list in ["/censuses", "/documents", "/mentions", "/individuals"] {
+    _ = vera.get("{list}?after={vera.get("{list}?limit=1").text_at("next")}")
+  }
+
+  next = vera.get("/individuals/{hannah}?limit=1").text_at("suggestions.next")
+  _ = vera.get("/individuals/{hannah}?after={next}")
+
+  // Its title is free again, so the test can copy the request that added it.
+  mistake = scenes.entry_body("baptism", "{name}'s mistake", "1820-09-10")
+  _ = vera.delete("/documents/{created(vera.post("/documents", mistake))}")
   Customer {
     people: [rhys, vera],
+    staff: [scenes.admin()],
+    staff_only: ["/accounts/*"],
+    refused: [
+      (vera, "POST PUT PATCH DELETE /* except /documents/* /mentions/*"),
+      (scenes.shut_out("{name} junior"), "/* except /healthz"),
+    ],
     never_changes: [
       ([vera], "select * from attachment"),
       ([vera], "select * from individual"),
       ([vera], "select * from census"),
+      ([vera], "select * from document where added_by <> {vera_id}"),
+      ([vera], "select * from mention where added_by <> {vera_id}"),
       ([rhys, vera], "select id, name, role, token_hash::text from account"),
     ],
   }
@@ -370,12 +402,7 @@ fn set_up(name: Str) -> Customer {
 
 test "no route lets a volunteer group mentions, or a stranger in" {
   set_time_limit(5m)
-  access_test.run(
-    with_server,
-    set_up,
-    [:shared("/*"), :untested("/accounts/*")],
-    read_rows: test_db.rows,
-  )
+  access_test.run(with_server, set_up, [:shared("/*")], read_rows: test_db.rows)
 }
 
 test "no request breaks a rule or gets a 500" (seed: request_search.Seed) {

@@ -23,15 +23,29 @@ fn with_token(name: Str, token: Str) -> TestClient {
 
 pub fn admin() -> TestClient { with_token("admin", admin_token) }
 
-fn add_account(name: Str, role: Str) -> TestClient {
-  id = created(
-    admin().post("/accounts", json.object().put("name", name).put("role", role).finish())
-  )
-  with_token(name, admin().post("/accounts/{id}/token", "").text_at("token"))
+fn add_account(name: Str, role: Str) -> Int {
+  created(admin().post("/accounts", json.object().put("name", name).put("role", role).finish()))
 }
 
-pub fn volunteer(name: Str = "vera") -> TestClient { add_account(name, "volunteer") }
-pub fn researcher(name: Str = "rhys") -> TestClient { add_account(name, "researcher") }
+fn with_new_token(name: Str, account_id: Int) -> TestClient {
+  with_token(name, admin().post("/accounts/{account_id}/token", "").text_at("token"))
+}
+
+pub fn volunteer(name: Str = "vera") -> TestClient {
+  with_new_token(name, add_account(name, "volunteer"))
+}
+
+pub fn researcher(name: Str = "rhys") -> TestClient {
+  with_new_token(name, add_account(name, "researcher"))
+}
+
+// A researcher whose token has since been replaced.
+pub fn shut_out(name: Str) -> TestClient {
+  account_id = add_account(name, "researcher")
+  former = with_new_token(name, account_id)
+  _ = with_new_token(name, account_id)
+  former
+}
 
 // Returns the id of what a request has added.
 pub fn created(reply: Reply) -> Int {
