@@ -1,6 +1,11 @@
+import codec
 import keys
 import server/scenarios { anonymous }
-import ./scenes { admin, census_body, researcher, test_keys, with_server }
+import server/test_db
+import server/two_worlds
+import ./scenes {
+  admin, census_body, entry, mention, propose, researcher, shut_out, test_keys, with_server,
+}
 
 with scenarios
 with Keys, keys.KeyChecks = test_keys()
@@ -13,5 +18,37 @@ test "only admins hand out tokens, and a new token ends the last one" {
     expect anonymous().post("/accounts/2/token", "").status() == 401
     expect admin().post("/accounts/2/token", "").status() == 201
     expect rhys.post("/censuses", census_body("Eastmarch 1851", "1851-03-30")).status() == 401
+  })
+}
+
+test "a token isn't stored, even for a retry" {
+  with_server(() => {
+    _ = researcher()
+    retrying = admin().with_header("idempotency-key", "k")
+    tokens = List.filled_by(2, _ => retrying.post("/accounts/2/token", "").text_at("token"))
+    expect tokens[0] != tokens[1]
+
+    stored = test_db.read_rows().map(row => row.value).join(" ")
+    expect stored.contains("rhys")
+    for token in tokens {
+      expect not stored.contains(token) and not stored.contains(codec.hex(token))
+    }
+  })
+}
+
+test "nobody without a working token can tell what's in the study" {
+  set_time_limit(5m)
+  two_worlds.run(with_server, worlds => {
+    (rhys, former) = (researcher(), shut_out("fay"))
+    _ = worlds.secretly(owner: rhys, outsiders: [anonymous(), former], () => {
+      counted = mention(rhys, scenes.page(rhys, scenes.census(rhys, "1851-03-30")), 30)
+      propose(rhys, [counted, mention(rhys, entry(rhys, "burial", "1860-05-01"))])
+    })
+
+    // The test can't make these two up.
+    for outsider in [anonymous(), former] {
+      _ = scenes.merge(outsider, 1, 2)
+      _ = outsider.delete("/documents/1")
+    }
   })
 }
