@@ -1,5 +1,4 @@
 // Tests of the whole server: against a plain model, and with requests that nobody thought of.
-import arrays
 import json { Json }
 import tasks
 import server/access_test { Customer }
@@ -315,7 +314,7 @@ test "requests that race end as they would have one at a time" (
   set_time_limit(5m)
   with_server(() => {
     rhys = researcher()
-    var model = Model(rhys, entries, arrays.map(firsts, at => Position(at)))
+    var model = Model(rhys, entries, [firsts[0], firsts[1], firsts[2]])
     for round in rounds {
       actions = round.map(racing => racing.action())
       before = copy model
