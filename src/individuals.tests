@@ -165,6 +165,23 @@ test "someone who was merged leads to the last survivor, and can't be changed" {
   })
 }
 
+test "a link to someone who was merged pages through the survivor's suggestions" {
+  with_server(() => {
+    rhys = researcher()
+    baptism = entry(rhys, "baptism", "1820-09-10")
+    found = List.filled_by(3, _ => mention(rhys, baptism))
+    (ann, anne) = (individual(rhys, []), individual(rhys, []))
+    expect merge(rhys, ann, anne).status() == 200
+
+    first = rhys.get(rhys.get("/individuals/{anne}?limit=2").header("location"))
+    expect ids(first, "suggestions.items") == found[..2]
+
+    next = first.text_at("suggestions.next")
+    rest = rhys.get(rhys.get("/individuals/{anne}?after={next}").header("location"))
+    expect ids(rest, "suggestions.items") == found[2..]
+  })
+}
+
 test "when opposite merges and an attachment race, no mention is stranded" {
   with_server(() => {
     rhys = researcher()
