@@ -25,6 +25,6 @@
 - Suggestions each fit the person alone, and may clash with one another.
 - Nothing that's transcribed can be edited. To correct it, withdraw it and add it again. A mention can be withdrawn only while it's unattached, a document while it has no mentions, and a census while it has no pages.
 - To move a mention, detach it first. An individual may have no mentions.
-- The survivor of a merge keeps their name. The other's page redirects to theirs with 308, and a change to the other gets 409. To undo a merge, detach the mentions and make a new individual.
+- The survivor of a merge keeps their name. The other's page redirects to theirs with 308, keeping its query, and a change to the other gets 409. To undo a merge, detach the mentions and make a new individual.
 - An individual has at most 200 mentions. A name, title or place has at most 200 characters, a mention's text 2,000, and an age or its margin is at most 200.
 - ADMIN_TOKEN signs in as account 1. Giving that account a new token doesn't end it, so change the setting to do that.

@@ -95,9 +95,17 @@ fn Individual.with_evidence(self, edit tx: Tx) -> Person {
 data PersonPage is Json { person: format.Flat<Person>, suggestions: Page<mentions.View> }
 
 // The paging is for the suggestions.
-fn show_individual(_: SignedIn<Text>, edit tx: Tx, id: Int, paging: Paging) -> http.Response {
+fn show_individual(
+  _: SignedIn<Text>,
+  edit tx: Tx,
+  request: http.Request,
+  id: Int,
+  paging: Paging,
+) -> http.Response {
   stored = find_stored(edit tx, id)
-  if stored.merged_into is some(survivor) { return http.redirect("/individuals/{survivor}", 308) }
+  if stored.merged_into is some(survivor) {
+    return http.redirect_with_query("/individuals/{survivor}", request, 308)
+  }
 
   evidence = attachments.evidence_for(edit tx, id)
   page = PersonPage {
