@@ -1,0 +1,107 @@
+#!/usr/bin/env python3
+"""Counts the rows that the database reads for a request in a large study.
+
+A count is the same on any machine, which a time isn't.
+"""
+import collections
+import contextlib
+import json
+import os
+import subprocess
+import time
+import urllib.request
+
+TOKEN = "the-admin-token-for-this-script"
+MENTIONS = 30_000
+PAGE = 100
+
+# Four censuses have half of the documents. Each document has three mentions, and every fifth mention
+# is attached to an individual of its own.
+STUDY = f"""
+    insert into census (name, name_key, date)
+    select n, n, make_date(1831 + 10 * n, 4, 1) from generate_series(1, 4) n;
+
+    insert into document (kind, title, title_key, place, date, census_id, added_by)
+    select case when c.id is not null then 'census' when n % 2 = 0 then 'baptism' else 'burial' end,
+      n, n, 'Alderby', coalesce(c.date, date '1800-01-01' + 3 * n), c.id, 1
+    from generate_series(1, {MENTIONS // 3}) n left join census c on c.id = n % 8 order by n;
+
+    insert into mention (document_id, name, name_key, age, age_margin, text, added_by)
+    select (n + 2) / 3, 'Quill ' || n % 500, 'quill ' || n % 500, nullif(n % 81, 80), 0, 'lacemaker', 1
+    from generate_series(1, {MENTIONS}) n;
+
+    insert into individual (name, name_key)
+    select 'Quill ' || n % 500, 'quill ' || n % 500 from generate_series(1, {MENTIONS // 5}) n;
+
+    insert into attachment (mention_id, individual_id) select 5 * id, id from individual;
+    analyze census, document, mention, individual, attachment
+"""
+
+# How many rows were read in scans of a whole table, and how many through an index.
+Reads = collections.namedtuple("Reads", "scanned looked_up")
+
+
+def sql(statements):
+    command = ["psql", "-XAtq", "-v", "ON_ERROR_STOP=1", "-c", statements, os.environ["DATABASE_URL"]]
+    return subprocess.run(command, check=True, stdout=subprocess.PIPE, text=True).stdout.strip()
+
+
+def call(method, path, body=None):
+    request = urllib.request.Request(
+        os.environ["URL"] + path,
+        method=method,
+        data=None if body is None else json.dumps(body).encode(),
+        headers={"authorization": f"Bearer {TOKEN}", "content-type": "application/json"},
+    )
+    with urllib.request.urlopen(request, timeout=60) as reply:
+        return json.loads(reply.read() or "null")
+
+
+@contextlib.contextmanager
+def server():
+    running = subprocess.Popen(
+        [os.environ["PROGRAM"]], env={**os.environ, "ADMIN_TOKEN": TOKEN}, stdout=subprocess.PIPE, text=True
+    )
+    try:
+        assert running.stdout.readline().startswith("ready"), "the server didn't start"
+        yield
+    finally:
+        running.terminate()
+        running.wait()
+
+
+def reads_so_far():
+    # Postgres only promises to add a connection's counts when it closes.
+    others = """
+        select count(*) from pg_stat_activity
+        where datname = current_database() and usename = user and pid <> pg_backend_pid()
+    """
+    while sql(others) != "0":
+        time.sleep(0.05)
+    totals = sql("""
+        select sum(seq_tup_read), sum(idx_tup_fetch) from pg_stat_user_tables
+        where relname in ('document', 'mention', 'individual', 'attachment')
+    """)
+    return Reads(*map(int, totals.split("|")))
+
+
+def measure(method, path, body=None):
+    """Sends one request to a server of its own, and returns the reply and what was read for it."""
+    before = reads_so_far()
+    with server():
+        reply = call(method, path, body)
+    reads = Reads(*(now - then for now, then in zip(reads_so_far(), before)))
+    print(method, path, reads)
+    return reply, reads
+
+
+def test_unattached():
+    page, reads = measure("GET", "/mentions?attached=false")
+    assert [item["id"] for item in page["items"]] == [n for n in range(1, 126) if n % 5][:PAGE]
+    assert PAGE <= sum(reads) <= 20 * PAGE, reads
+
+
+with server():  # It makes the tables.
+    pass
+sql(STUDY)
+test_unattached()
