@@ -1,5 +1,5 @@
 #!/usr/bin/env python3
-"""Counts the rows that the database reads for a request in a large study.
+"""Counts the rows that the database reads for each kind of request in a large study.
 
 A count is the same on any machine, which a time isn't.
 """
@@ -13,7 +13,9 @@ import urllib.request
 
 TOKEN = "the-admin-token-for-this-script"
 MENTIONS = 30_000
+ROWS = MENTIONS + MENTIONS // 3 + 2 * (MENTIONS // 5)  # in all of the tables that are counted
 PAGE = 100
+FEW = 20 * PAGE
 
 # Four censuses have half of the documents. Each document has three mentions, and every fifth mention
 # is attached to an individual of its own.
@@ -37,8 +39,8 @@ STUDY = f"""
     analyze census, document, mention, individual, attachment
 """
 
-# How many rows were read in scans of a whole table, and how many through an index.
-Reads = collections.namedtuple("Reads", "scanned looked_up")
+# How many rows were read, and how many times an index was searched.
+Reads = collections.namedtuple("Reads", "rows lookups")
 
 
 def sql(statements):
@@ -60,7 +62,10 @@ def call(method, path, body=None):
 @contextlib.contextmanager
 def server():
     running = subprocess.Popen(
-        [os.environ["PROGRAM"]], env={**os.environ, "ADMIN_TOKEN": TOKEN}, stdout=subprocess.PIPE, text=True
+        [os.environ["PROGRAM"]],
+        env={**os.environ, "ADMIN_TOKEN": TOKEN},
+        stdout=subprocess.PIPE,
+        text=True,
     )
     try:
         assert running.stdout.readline().startswith("ready"), "the server didn't start"
@@ -79,7 +84,7 @@ def reads_so_far():
     while sql(others) != "0":
         time.sleep(0.05)
     totals = sql("""
-        select sum(seq_tup_read), sum(idx_tup_fetch) from pg_stat_user_tables
+        select sum(seq_tup_read + idx_tup_fetch), sum(idx_scan) from pg_stat_user_tables
         where relname in ('document', 'mention', 'individual', 'attachment')
     """)
     return Reads(*map(int, totals.split("|")))
@@ -95,13 +100,64 @@ def measure(method, path, body=None):
     return reply, reads
 
 
-def test_unattached():
-    page, reads = measure("GET", "/mentions?attached=false")
-    assert [item["id"] for item in page["items"]] == [n for n in range(1, 126) if n % 5][:PAGE]
-    assert PAGE <= sum(reads) <= 20 * PAGE, reads
+def by_key(method, path, body=None):
+    """Most requests only read a few rows for each that they could show, however large the study is."""
+    reply, reads = measure(method, path, body)
+    if not 0 < reads.rows <= FEW:
+        too_costly.append(f"{method} {path}")
+    return reply
+
+
+def search(path):
+    """A search may go through the tables once, but mustn't look something up for each of their rows."""
+    reply, reads = measure("GET", path)
+    if not (0 < reads.rows <= ROWS + FEW and reads.lookups <= FEW):
+        too_costly.append(f"GET {path}")
+    return reply
+
+
+def test_lists():
+    unattached = by_key("GET", "/mentions?attached=false")
+    assert [item["id"] for item in unattached["items"]] == [n for n in range(1, 126) if n % 5]
+
+    for path in ["/documents?", "/documents?census_id=2", "/individuals?", "/mentions?"] + [
+        f"/mentions?attached={attached}" for attached in ["true", "false"]
+    ]:
+        first = by_key("GET", path)
+        assert len(by_key("GET", f"{path}&after={first['next']}")["items"]) == PAGE
+
+    for attached in ["", "true", "false"]:
+        assert by_key("GET", f"/mentions?document_id=5000&attached={attached}")["items"]
+
+
+def test_searches():
+    for name in ["quill", "quill+495", "nobody"]:
+        search(f"/individuals?name={name}")
+        for attached in ["", "true", "false"]:
+            search(f"/mentions?name={name}&attached={attached}")
+
+    # They were counted in a census, baptised and buried.
+    for person in [3001, 3008, 3003]:
+        assert len(search(f"/individuals/{person}")["suggestions"]["items"]) == PAGE
+
+
+def test_changes():
+    entry = {"kind": "baptism", "date": "1850-09-10", "title": "Baptisms, no. 41", "place": "Alderby"}
+    document = by_key("POST", "/documents", entry)["id"]
+    mention = by_key("POST", f"/documents/{document}/mentions", {"name": "Ann Quill"})["id"]
+    ann = by_key("POST", "/individuals", {"name": "Ann Quill", "mention_ids": [mention]})["id"]
+    by_key("POST", f"/individuals/{ann}/merge", {"absorb": 1})
+    for method in ["DELETE", "PUT", "DELETE"]:
+        by_key(method, f"/individuals/{ann}/mentions/{mention}")
+    by_key("DELETE", f"/mentions/{mention}")
+    by_key("DELETE", f"/documents/{document}")
 
 
 with server():  # It makes the tables.
     pass
 sql(STUDY)
-test_unattached()
+too_costly = []
+test_lists()
+test_searches()
+test_changes()
+assert not too_costly, too_costly
