@@ -45,6 +45,15 @@ pub fn with_documents() -> sql.Rows<Mention> {
     """
 }
 
+// Use this in place of `individual_id is null`. Postgres expects almost no rows to pass that test,
+// so it would look up every mention's document before it returned the first.
+pub fn unattached() -> sql.Rows<Mention> {
+  """
+    select * from {with_documents()} m
+    where not exists (select 1 from {access.attachments()} held where held.mention_id = m.mention_id)
+    """
+}
+
 pub fn find(edit tx: Tx, id: Int) -> Mention {
   tx.one<Mention>("select * from {with_documents()} m where mention_id = {id}")
     else fail error.not_found("There's no mention {id}.")
@@ -144,12 +153,13 @@ fn show_mention(_: SignedIn<Text>, edit tx: Tx, id: Int) -> View { find(edit tx,
 data Filter is http.Query { document_id: Int? = none, name: Name? = none, attached: Bool? = none }
 
 fn list_mentions(_: SignedIn<Text>, filter: Filter, paging: Paging) -> Page<View> {
-  var rows = with_documents()
-  if filter.document_id is some(document_id) { rows = rows.where("id = {document_id}") }
-  if filter.attached is some(attached) {
-    rows = rows.where("(individual_id is not null) = {attached}")
+  var rows = match filter.attached {
+    none => with_documents()
+    some(true) => with_documents().where("individual_id is not null")
+    some(false) => unattached()
   }
 
+  if filter.document_id is some(document_id) { rows = rows.where("id = {document_id}") }
   if filter.name is some(name) {
     rows = rows.where("strpos(name_key, {unicode.name_key(name)}) > 0")
   }

@@ -40,7 +40,7 @@ fn candidates(wanted: Criteria, name_keys: [Text]) -> sql.Rows<Candidate> {
   var rows: sql.Rows<Candidate> = """
     select *,
       case when name_key = any({name_keys}) then 0 else 2 end + (age is null)::int as rank
-    from {mentions.with_documents()} m where individual_id is null
+    from {mentions.unattached()} m
     """
 
   rows = rows.where("census_id is null or census_id <> all({wanted.census_ids})")
