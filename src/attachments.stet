@@ -49,6 +49,7 @@ pub fn add(edit tx: Tx, researcher: Researcher, individual_id: Int, joining: [Me
   }
 
   claim if succeeds { save returned _ }
+  claim never uses access.attachments_to_change except [save]
 
   for mention in joining { mention.check_unattached() }
   fitting = as_grouping(evidence_for(edit tx, individual_id) + joining)
@@ -80,6 +81,7 @@ pub fn merge(edit tx: Tx, researcher: Researcher, survivor_id: Int, absorbed_id:
   }
 
   claim if succeeds { move returned _ }
+  claim never uses access.attachments_to_change except [move]
 
   fitting = as_grouping(evidence_for(edit tx, survivor_id) + evidence_for(edit tx, absorbed_id))
   move(edit tx, researcher, absorbed_id, survivor_id, fitting)
