@@ -115,6 +115,55 @@ test "detaching a mention widens the range again, and frees the mention" {
   })
 }
 
+// ## The longest life
+
+test "a mention with no age allows any age up to 125" {
+  with_server(() => {
+    rhys = researcher()
+    baptised = mention(rhys, entry(rhys, "baptism", "1820-09-10"))
+    for shown in [rhys.get("/mentions/{baptised}"), propose(rhys, [baptised])] {
+      expect shown.json_at("birth_range") == `{"earliest":1694,"latest":1820}`
+    }
+  })
+}
+
+test "mentions with no age can't be more than a life apart" {
+  with_server(() => {
+    rhys = researcher()
+    baptised = mention(rhys, entry(rhys, "baptism", "1600-05-01"))
+    too_late = mention(rhys, entry(rhys, "burial", "1727-01-01"))
+    created = propose(rhys, [baptised, too_late])
+    expect is_conflict(created, "contradiction")
+
+    ann = individual(rhys, [baptised])
+    attached = attach(rhys, ann, too_late)
+    merged = merge(rhys, ann, individual(rhys, [too_late]))
+    for refused in [created, attached, merged] {
+      expect is_conflict(refused, "contradiction") and refused.int_at("clash_count") == 1
+      expect refused.text_at("clashes.0.reason") == "no_common_birth_year"
+      expect refused.text_at("clashes.0.mentions.0.document.title") == "The baptism of 1600-05-01"
+      expect refused.text_at("clashes.0.mentions.1.document.title") == "The burial of 1727-01-01"
+    }
+
+    expect detach(rhys, ann, baptised).status() == 200
+    just_in_time = mention(rhys, entry(rhys, "burial", "1726-05-01"))
+    expect range_in(propose(rhys, [baptised, just_in_time])) == (1600, 1600)
+  })
+}
+
+test "a stated age may be over 125, but it doesn't stretch a mention that has none" {
+  with_server(() => {
+    rhys = researcher()
+    buried = mention(rhys, entry(rhys, "burial", "1635-11-15"), 152)
+    parr = propose(rhys, [buried, mention(rhys, entry(rhys, "baptism", "1483-02-01"))])
+    expect range_in(parr) == (1482, 1483)
+
+    counted = mention(rhys, page(rhys, census(rhys, "1620-04-01")))
+    refused = attach(rhys, parr.int_at("id"), counted)
+    expect is_conflict(refused, "contradiction") and refused.int_at("clash_count") == 2
+  })
+}
+
 // ## Merges
 
 const transcriptions: Sql =

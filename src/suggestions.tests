@@ -46,6 +46,20 @@ test "a page suggests just the unattached mentions that would fit" {
   })
 }
 
+test "nobody is offered a mention from when they'd be over 125, unless it gives that age" {
+  with_server(() => {
+    rhys = researcher()
+    ann = individual(rhys, [mention(rhys, entry(rhys, "baptism", "1650-05-01"), 0)])
+    just_in_time = mention(rhys, entry(rhys, "burial", "1776-12-31"))
+    too_late = entry(rhys, "burial", "1777-01-01")
+    _ = mention(rhys, too_late)
+    expect suggested(rhys, ann) == [just_in_time]
+
+    aged = mention(rhys, too_late, 126)
+    expect suggested(rhys, ann) == [aged, just_in_time]
+  })
+}
+
 // Each bound of the search comes from one mention, so pairs reach both sides of them all.
 test "the search agrees with the plain rules on every pair of mentions" {
   set_time_limit(5m)

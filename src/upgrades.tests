@@ -1,0 +1,57 @@
+// These start the server on a study that an earlier version saved.
+import keys
+import sql
+import server/db { Schema }
+import server/scenarios { start, start_command }
+import server/test_db
+import ./database
+import ./main
+import ./scenes { admin, test_keys }
+
+with scenarios
+with Keys, keys.KeyChecks = test_keys()
+
+// How many migrations the first release had.
+const first_release = 17
+
+fn with_old_study(saved: [Sql], scene: fn()) {
+  steps = database.Migrations.steps[..first_release]
+  test_db.run(main.main, steps, autostart: false, inserts: saved, scene)
+}
+
+fn refusal_to_start() -> Text {
+  server = start_command("")
+  expect server.wait_for_exit(10s) == 2
+  server.stderr()
+}
+
+const baptism_and_burials: Sql = """
+  insert into document (kind, title, title_key, place, date, added_by) values
+    ('baptism', 'a', 'a', 'Alderby', '1600-05-01', 1),
+    ('burial', 'b', 'b', 'Alderby', '1726-12-31', 1),
+    ('burial', 'c', 'c', 'Alderby', '1727-01-01', 1),
+    ('burial', 'd', 'd', 'Alderby', '1901-05-01', 1)
+  """
+
+const life_of_301_years: Sql = """
+  insert into mention (document_id, name, name_key, age_margin, text, added_by)
+  values (1, 'Ann', 'ann', 0, '', 1), (4, 'Ann', 'ann', 0, '', 1);
+  insert into individual (id, name, name_key) values (7001, 'Ann', 'ann');
+  insert into attachment (mention_id, individual_id) values (1, 7001), (2, 7001)
+  """
+
+test "a study with too long a life is left as it is, until a researcher puts it right" {
+  with_old_study([baptism_and_burials, life_of_301_years], () => {
+    before = test_db.read_rows()
+    expect refusal_to_start().contains("7001")
+    expect test_db.read_rows() == before
+
+    with db.Pool = db.new_pool(), db.Db = test_db.of_scene() {
+      db.transaction(tx => tx.must_change("delete from attachment where mention_id = 2"))
+    }
+
+    start([])
+    expect admin().get("/individuals/7001").json_at("birth_range")
+      == `{"earliest":1474,"latest":1600}`
+  })
+}
