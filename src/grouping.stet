@@ -228,6 +228,14 @@ pub proof fn a_real_life_fits(group: [Sighting], born: Date, buried: Date) {
   claim judge(group) is :fits(_)
 }
 
+// Nobody who's accepted is older at a mention than it says, or than 125 if it gives no age. Their
+// other mentions show how old they must be, to within the year that a birthday may make up.
+pub proof fn no_life_is_endless(group: [Sighting], earlier: Sighting, later: Sighting) {
+  require judge(group) is :fits(_), group.has(earlier), group.has(later)
+  claim later.date.year - earlier.date.year - 1
+    <= if later.age is some(age) { age.years + age.margin } else { 125 }
+}
+
 // Detaching a mention never makes the rest contradict each other.
 pub proof fn any_part_fits(group: [Sighting], at: Size) {
   require could_be_one_person(group), at < group.size

@@ -5,17 +5,19 @@ import server/scenarios { TestClient }
 import ./scenes { census_body, created, entry_body, page_body }
 
 // They're close together, so that mentions often clash and often only just fit. The two pages are
-// of one census, and its rival is another that was taken on the same night.
-pub table Source | kind: Str | census: Str | year: Int | day: Str {
-  early_baptism  | "baptism" | ""          | 1848      | "12-31"
-  late_baptism   | "baptism" | ""          | 1851      | "03-31"
-  first_page     | "census"  | "East 1851" | 1851      | "03-30"
-  second_page    | "census"  | "East 1851" | 1851      | "03-30"
-  rival_census   | "census"  | "West 1851" | 1851      | "03-30"
-  next_census    | "census"  | "East 1852" | 1852      | "01-01"
-  early_burial   | "burial"  | ""          | 1851      | "03-30"
-  copied_burial  | "burial"  | ""          | 1851      | "03-30"
-  late_burial    | "burial"  | ""          | 1853      | "06-01"
+// of one census, and its rival is another that was taken on the same night. The distant baptism is
+// the longest life before 1851.
+pub table Source  | kind: Str | census: Str | year: Int | day: Str {
+  distant_baptism | "baptism" | ""          | 1725      | "07-01"
+  early_baptism   | "baptism" | ""          | 1848      | "12-31"
+  late_baptism    | "baptism" | ""          | 1851      | "03-31"
+  first_page      | "census"  | "East 1851" | 1851      | "03-30"
+  second_page     | "census"  | "East 1851" | 1851      | "03-30"
+  rival_census    | "census"  | "West 1851" | 1851      | "03-30"
+  next_census     | "census"  | "East 1852" | 1852      | "01-01"
+  early_burial    | "burial"  | ""          | 1851      | "03-30"
+  copied_burial   | "burial"  | ""          | 1851      | "03-30"
+  late_burial     | "burial"  | ""          | 1853      | "06-01"
 }
 
 pub fn Source.date(self) -> Text { "{@year}-{@day}" }
@@ -33,27 +35,25 @@ pub table Name | text: Str {
 pub data Entry { source: Source, age: Stated?, name: Name = :ann }
 
 fn Entry.allows(self, born: Int) -> Bool {
-  stated = @age else return born <= @source.year
-  [@source.year - born, @source.year - born - 1].any(
-    age => age >= 0 and (age - stated.years).abs() <= stated.margin
-  )
+  [@source.year - born, @source.year - born - 1].any(age => {
+    stated = @age else return 0 <= age <= 125
+    age >= 0 and (age - stated.years).abs() <= stated.margin
+  })
 }
 
-// No age in these tests reaches back to this year, so it stands for an open end.
-const long_ago = 1835
+// No entry allows a year outside these.
+const years_to_try: List<Int> = List.filled_by(270, i => 1590 + i)
 
 fn birth_years(group: [Entry]) -> List<Int> {
-  List.filled_by(20, i => long_ago + i).filter(year => group.all(seen => seen.allows(year)))
+  years_to_try.filter(year => group.all(seen => seen.allows(year)))
 }
 
 pub data Range is Json { earliest: Int?, latest: Int? }
 
 pub fn birth_range(group: [Entry]) -> Range {
+  if group.is_empty() { return Range { earliest: none, latest: none } }
   years = birth_years(group)
-  Range {
-    earliest: if years[0] == long_ago { none } else { years[0] },
-    latest: if group.is_empty() { none } else { years[years.size - 1] },
-  }
+  Range { earliest: years[0], latest: years[years.size - 1] }
 }
 
 // Returns the name of each rule that one person with these mentions would break.
