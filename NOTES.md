@@ -6,7 +6,7 @@
 - **Should the day of the year count in comparing ages?** It doesn't. So one person may be 40 in March 1851 and 39 that December, which nobody can be, and an age of 0 on 31 December still allows the year before. Counting days would refuse some groupings that are already saved.
 - **Is a burial's age the age at death?** It's taken as of the burial. So someone baptised at birth on 31 December 1820, who died on 30 December 1860 and was buried "aged 39" on 2 January, is refused unless that age has a margin. Allowing for it would widen the range of every burial early in January.
 - **What about Old Style dates?** Dates are Gregorian, so a volunteer has to convert them. 29 February 1700 is refused.
-- **Does a baptism with no age mean an infant?** No, since adults were baptised too. It only shows that the person was born by that year, and no longest life is assumed. For an infant, transcribe the age 0. Without ages, a baptism in 1600 and a burial in 1901 can be one person's.
+- **Does a baptism with no age mean an infant?** No, since adults were baptised too. It allows any age from 0 to 125. For an infant, transcribe the age 0.
 - **Can someone be buried twice?** Two records of a burial on one day can be one person's, as with a register and its copy. So can two entries in one burial document, though those are probably two people. Burials on different days can't.
 - **When are two censuses the same?** Only if their names are. "East 1851" with a doubled or a non-breaking space is another census, and one person may be in both.
 - **Who may read the study?** Anyone with an account, and nobody else.
@@ -18,8 +18,8 @@
 2. What a volunteer transcribed never changes, and a merge loses no mention.
 3. Nobody appears twice in one census.
 4. Nobody is alive after their burial.
-5. A person's birth range is exactly the overlap of the ranges that their mentions allow, and it's never empty.
-6. A grouping that could be one real person is never called a contradiction. One that can't be changes nothing, and is told which documents clash.
+5. A person's birth range is exactly the overlap of the ranges that their mentions allow, and it's never empty, in an upgraded study too.
+6. A grouping that could be one real person is never called a contradiction, so neither are the truthful records of a life of up to 125 years. One that can't be changes nothing, and is told which documents clash.
 7. A suggested mention is unattached, and would fit.
 
 ## Other rules

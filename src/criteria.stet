@@ -21,9 +21,8 @@ pub spec fn Criteria.admits(self, other: Sighting) -> Bool {
 
   youngest = if other.age is some(age) { max(age.years - age.margin, 0) } else { 0 }
   is_not_too_old = if @births.earliest is some(earliest) { other.date.year - youngest >= earliest }
-  is_not_too_young = if @births.latest is some(latest) and other.age is some(age) {
-    other.date.year - age.years - age.margin - 1 <= latest
-  }
+  oldest = if other.age is some(age) { age.years + age.margin } else { 125 }
+  is_not_too_young = if @births.latest is some(latest) { other.date.year - oldest - 1 <= latest }
 
   is_in_new_census
     and is_not_after_burial

@@ -147,5 +147,23 @@ pub Migrations is db.Schema {
       "attachment",
       "not exists (select 1 from individual i where i.id = old.individual_id and i.merged_into is not null)",
     ),
+
+    // A mention with no age allows 0 to 125. If a saved individual breaks this, the step fails and
+    // changes nothing, and upgrades.stet says who. No later step has run by then.
+    db_rules.always(
+      "has_a_birth_year_within_125",
+      "individual",
+      """
+        (select coalesce(
+          max(date_part('year', d.date) - coalesce(m.age + m.age_margin, 125) - 1)
+            <= min(date_part('year', d.date) - greatest(m.age - m.age_margin, 0)),
+          true)
+        from attachment a
+        join mention m on m.id = a.mention_id
+        join document d on d.id = m.document_id
+        where a.individual_id = individual.id)
+        """,
+    ),
+    db_rules.drop("has_a_birth_year"),
   ]
 }

@@ -213,7 +213,8 @@ pub fn judge(group: [Sighting]) -> Verdict {
   :fits(Grouping { members: copy group })
 }
 
-// The truthful records of one real life are never refused, whichever order they come in.
+// The truthful records of a life of up to 125 years are never refused, whichever order they come
+// in. Nor are those of a longer one, if the records from after that give an age.
 pub proof fn a_real_life_fits(group: [Sighting], born: Date, buried: Date) {
   require is_once_in_each_census(group)
   require every sighting in group {

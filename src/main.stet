@@ -13,10 +13,10 @@ import ./accounts
 import ./attachments
 import ./censuses
 import ./contradictions
-import ./database
 import ./documents
 import ./individuals
 import ./mentions
+import ./upgrades
 
 // Whose a mention is changes in just these three ways, whatever routes are added.
 claim never uses access.attachments_to_change except [
@@ -52,7 +52,7 @@ pub fn main() {
   // Transactions behave as if they ran one at a time, across all copies of the server. So what a
   // handler has checked is still true when it commits.
   var opened = db.open_from_settings(db.all_serializable())
-  opened.migrate<database.Migrations>()
+  upgrades.migrate(edit opened)
 
   // Up to four cores serve requests. They share what's created above, and the database's
   // connections. Each has its own copy of anything that's created inside this call.

@@ -127,7 +127,12 @@ pub spec fn View.shows(self, mention: Mention) -> Bool {
 pub spec fn View.allows(self, birth_year: Int) -> Bool {
   after_birthday = @document.date.year - birth_year
   any age in [after_birthday - 1, after_birthday] {
-    age >= 0 and if @age is some(stated) { stated - @age_margin <= age <= stated + @age_margin }
+    age >= 0
+      and if @age is some(stated) {
+        stated - @age_margin <= age <= stated + @age_margin
+      } else {
+        age <= 125
+      }
   }
 }
 

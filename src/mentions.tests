@@ -26,7 +26,7 @@ test "a mention reads back as it was typed, with the birth years that it allows"
     expect added.int_at("document.id") == burial and added.int_at("added_by") == 2
 
     ageless = vera.post("/documents/{burial}/mentions", `{"name":"Ann Quill"}`)
-    expect ageless.json_at("birth_range") == `{"earliest":null,"latest":1860}`
+    expect ageless.json_at("birth_range") == `{"earliest":1734,"latest":1860}`
   })
 }
 

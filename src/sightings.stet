@@ -5,6 +5,9 @@ import time { Date }
 // Documents claim some unlikely ages, and a volunteer copies them all the same.
 pub type Years = Int where 0 <= it <= 200
 
+// The oldest that someone can be at a mention that gives no age.
+pub const max_unstated_age = 125
+
 // A stated age in completed years, which may be out by `margin` years either way.
 pub data Age { years: Years, margin: Years = 0 }
 
@@ -34,16 +37,19 @@ pub spec fn Age.could_be(self, true_age: Int) -> Bool {
 // year's birthday yet.
 pub spec fn Sighting.allows(self, birth_year: Int) -> Bool {
   turning = @date.year - birth_year
-  age = @age else return turning >= 0
+  age = @age else return 0 <= turning <= 125 or 0 <= turning - 1 <= 125
   age.could_be(turning) or age.could_be(turning - 1)
 }
 
 pub fn Sighting.births(self) -> BirthRange {
   claim every year: Int { result.includes(year) == @allows(year) }
 
-  age = @age else return BirthRange { latest: @date.year }
-  youngest = max(age.years - age.margin, 0)
-  oldest = age.years + age.margin
+  (youngest, oldest) = if @age is some(age) {
+    (max(age.years - age.margin, 0), age.years + age.margin)
+  } else {
+    (0, max_unstated_age)
+  }
+
   BirthRange { earliest: @date.year - oldest - 1, latest: @date.year - youngest }
 }
 
@@ -80,11 +86,12 @@ pub proof fn a_true_age_allows_the_true_year(born: Date, sighting: Sighting) {
   claim sighting.births().includes(born.year)
 }
 
-// Whether the person had been born by then, and any stated age is right to within its margin.
+// Whether the person had been born by then, and a stated age is right to within its margin. If
+// there isn't one, they were no older than 125.
 pub spec fn is_true_of(sighting: Sighting, born: Date) -> Bool {
   on = sighting.date
   has_had_birthday = on.month > born.month or (on.month == born.month and on.day >= born.day)
   true_age = on.year - born.year - if has_had_birthday { 0 } else { 1 }
-  age = sighting.age else return true_age >= 0
+  age = sighting.age else return 0 <= true_age <= 125
   true_age >= 0 and age.years - age.margin <= true_age <= age.years + age.margin
 }

@@ -12,7 +12,7 @@ test "a stated age leaves two years, and a margin widens them" {
 
 test "nobody is born after they're mentioned" {
   expect seen(1851, Age { years: 1, margin: 5 }).births() == between(1844, 1851)
-  expect seen(1851, none).births() == BirthRange { latest: 1851 }
+  expect seen(1851, none).births() == between(1725, 1851)
 }
 
 test "each mention narrows the range, in any order" {

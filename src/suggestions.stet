@@ -6,7 +6,7 @@ import ./attachments
 import ./criteria { Criteria }
 import ./grouping
 import ./mentions { Mention }
-import ./sightings { Sighting }
+import ./sightings { Sighting, max_unstated_age }
 
 // The lowest rank comes first. A name isn't evidence, since spellings vary, so it only sets the
 // order.
@@ -55,7 +55,9 @@ fn candidates(wanted: Criteria, name_keys: [Text]) -> sql.Rows<Candidate> {
   }
 
   if wanted.births.latest is some(latest) {
-    rows = rows.where("age is null or date_part('year', date) - age - age_margin - 1 <= {latest}")
+    rows = rows.where(
+      "date_part('year', date) - coalesce(age + age_margin, {max_unstated_age}) - 1 <= {latest}"
+    )
   }
 
   rows

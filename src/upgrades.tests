@@ -2,9 +2,8 @@
 import keys
 import sql
 import server/db { Schema }
-import server/scenarios { start, start_command }
+import server/scenarios { anonymous, start, start_command, wait_for }
 import server/test_db
-import ./database
 import ./main
 import ./scenes { admin, test_keys }
 
@@ -17,6 +16,12 @@ const first_release = 17
 fn with_old_study(saved: [Sql], scene: fn()) {
   steps = database.Migrations.steps[..first_release]
   test_db.run(main.main, steps, autostart: false, inserts: saved, scene)
+}
+
+// The server doesn't listen until its migrations have run.
+fn upgrade() {
+  start([])
+  wait_for(1m, () => anonymous().get("/healthz").end is :status(200))
 }
 
 fn refusal_to_start() -> Text {
@@ -50,8 +55,40 @@ test "a study with too long a life is left as it is, until a researcher puts it 
       db.transaction(tx => tx.must_change("delete from attachment where mention_id = 2"))
     }
 
-    start([])
+    upgrade()
     expect admin().get("/individuals/7001").json_at("birth_range")
       == `{"earliest":1474,"latest":1600}`
+  })
+}
+
+// Individual n has the baptism, and one of the burials. The odd ones are buried a day too late. Of
+// the even ones, half are buried in time, and half at a stated age of 152 give or take 150.
+const crowd: Sql = """
+  insert into individual (name, name_key) select 'Ann', 'ann' from generate_series(1, 120);
+  insert into mention (id, document_id, name, name_key, age, age_margin, text, added_by)
+  select id, 1, 'Ann', 'ann', null, 0, '', 1 from individual
+  union all
+  select 1000 + id, case id % 4 when 0 then 2 when 2 then 4 else 3 end, 'Ann', 'ann',
+    case id % 4 when 2 then 152 end, case id % 4 when 2 then 150 else 0 end, '', 1
+  from individual;
+  insert into attachment (mention_id, individual_id) select id, id % 1000 from mention
+  """
+
+test "a refusal to start gives the first fifty who are ruled out, and nobody else" {
+  with_old_study([baptism_and_burials, crowd], () => {
+    expect refusal_to_start().contains("{List.filled_by(50, at => 2 * at + 1)}")
+
+    with db.Pool = db.new_pool(), db.Db = test_db.of_scene() {
+      db.transaction(
+        tx => tx.must_change(
+          "delete from attachment where mention_id > 1000 and mention_id % 2 = 1"
+        )
+      )
+    }
+
+    upgrade()
+    for id in [2, 4] {
+      expect admin().get("/individuals/{id}").int_at("birth_range.latest") == 1600
+    }
   })
 }

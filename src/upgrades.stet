@@ -1,0 +1,37 @@
+// Brings a study that an earlier version saved up to date, or says what's in the way.
+import server/config
+import server/db { Db }
+import ./access
+import ./database
+
+// If a saved individual has no birth year now that a life has a limit, this fails with the study
+// unchanged, so that they can be put right in the earlier version.
+pub fn migrate(edit opened: db.Database) {
+  opened.migrate<database.Migrations>() catch e {
+    if e.cause is not :setting { fail e }
+
+    // If there's no study to read, the migration's own failure says why.
+    with Db = opened {
+      ids = without_a_birth_year() catch _ { fail e }
+      if ids.is_empty() { fail e }
+      fail config.exit_error(
+        2,
+        "A mention with no age now allows an age of at most 125, which leaves some individuals no birth year. Detach the wrong mentions in the earlier version, and start again. Their ids, up to the first fifty, are {ids}",
+      )
+    }
+  }
+}
+
+// Those who break the migration's rule, has_a_birth_year_within_125.
+fn without_a_birth_year() -> List<Int> {
+  db.all<Int>("""
+    select a.individual_id
+    from {access.attachments()} a
+    join {access.mentions()} m on m.id = a.mention_id
+    join {access.documents()} d on d.id = m.document_id
+    group by a.individual_id
+    having max(date_part('year', d.date) - coalesce(m.age + m.age_margin, 125) - 1)
+      > min(date_part('year', d.date) - greatest(m.age - m.age_margin, 0))
+    order by a.individual_id limit 50
+    """)
+}
