@@ -17,6 +17,18 @@ test "only a researcher adds a census, and only once" {
   })
 }
 
+test "a census's name isn't made new by the space between its words" {
+  with_server(() => {
+    rhys = researcher()
+    expect rhys.post("/censuses", census_body("East 1851", "1851-03-30")).status() == 201
+    for twin in ["East  1851", "East\t1851", "east\u{a0}1851"] {
+      expect is_conflict(rhys.post("/censuses", census_body(twin, "1851-03-30")), "name_taken")
+    }
+
+    expect rhys.post("/censuses", census_body("East1851", "1851-03-30")).status() == 201
+  })
+}
+
 test "a census needs a name and a real date" {
   with_server(() => {
     rhys = researcher()

@@ -36,6 +36,19 @@ test "a baptism or a burial has its own date, and a title that no other document
   })
 }
 
+test "a title is shown as it was spaced, and compared as if by single spaces" {
+  with_server(() => {
+    vera = volunteer()
+    id = created(
+      vera.post("/documents", entry_body("burial", "Alderby burials,  no. 7", "1860-05-01"))
+    )
+    expect vera.get("/documents/{id}").text_at("title") == "Alderby burials,  no. 7"
+
+    twin = vera.post("/documents", entry_body("burial", "Alderby burials, no. 7", "1860-05-01"))
+    expect is_conflict(twin, "title_taken")
+  })
+}
+
 test "everyone with an account can list a census's pages" {
   with_server(() => {
     (vera, rhys) = (volunteer(), researcher())

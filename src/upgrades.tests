@@ -5,7 +5,7 @@ import server/db { Schema }
 import server/scenarios { anonymous, start, start_command, wait_for }
 import server/test_db
 import ./main
-import ./scenes { admin, test_keys }
+import ./scenes { admin, census_body, is_conflict, test_keys }
 
 with scenarios
 with Keys, keys.KeyChecks = test_keys()
@@ -29,6 +29,8 @@ fn refusal_to_start() -> Text {
   expect server.wait_for_exit(10s) == 2
   server.stderr()
 }
+
+// ## The longest life
 
 const baptism_and_burials: Sql = """
   insert into document (kind, title, title_key, place, date, added_by) values
@@ -90,5 +92,36 @@ test "a refusal to start gives the first fifty who are ruled out, and nobody els
     for id in [2, 4] {
       expect admin().get("/individuals/{id}").int_at("birth_range.latest") == 1600
     }
+  })
+}
+
+// ## Names
+
+const twin_censuses: Sql = """
+  insert into census (name, name_key, date) values
+    ('East 1851', 'east 1851', '1851-03-30'),
+    ('East  1851', 'east  1851', '1851-03-30'),
+    ('West  1861', 'west  1861', '1861-04-07')
+  """
+
+test "saved twins both stay, and each saved name is taken however it's spaced" {
+  with_old_study([twin_censuses], () => {
+    upgrade()
+    listed = admin().get("/censuses")
+    expect List.filled_by(listed.int_at("items.size"), at => listed.text_at("items.{at}.name"))
+      == ["East 1851", "East  1851", "West  1861"]
+    expect is_conflict(
+      admin().post("/censuses", census_body("West 1861", "1861-04-07")),
+      "name_taken",
+    )
+
+    // The name isn't free until both twins have gone.
+    east = census_body("East 1851", "1851-03-30")
+    for twin in [1, 2] {
+      expect is_conflict(admin().post("/censuses", east), "name_taken")
+      expect admin().delete("/censuses/{twin}").status() == 204
+    }
+
+    expect admin().post("/censuses", east).status() == 201
   })
 }
