@@ -1,0 +1,92 @@
+// Which names count as the same, wherever a name has to be unique.
+import keys
+import tasks
+import server/db
+import server/scenarios { Reply }
+import server/test_db
+import ./scenes { admin, census_body, entry_body, is_conflict, test_keys, with_server }
+
+with scenarios
+with Keys, keys.KeyChecks = test_keys()
+
+table Unique     | field: Str | code: Str {
+  census_name    | "name"     | "name_taken"
+  document_title | "title"    | "title_taken"
+}
+
+fn Unique.add(self, name: Str) -> Reply {
+  match self {
+    :census_name => admin().post("/censuses", census_body(name, "1851-03-30"))
+    :document_title => admin().post("/documents", entry_body("burial", name, "1851-03-30"))
+  }
+}
+
+// The first release's keys kept the space between words as it was typed.
+fn Unique.add_as_first_release(self, name: Str) {
+  key = unicode.name_key(name)
+  with db.Pool = db.new_pool(), db.Db = test_db.of_scene() {
+    db.transaction(tx => match self {
+      :census_name => tx.execute("""
+        insert into census (name, name_key, date) values ({name}, {key}, '1851-03-30')
+        """)
+      :document_title => tx.execute("""
+        insert into document (kind, title, title_key, place, date, added_by)
+        values ('burial', {name}, {key}, 'Alderby', '1851-03-30', 1)
+        """)
+    })
+  }
+}
+
+const gaps: List<Text> = ["", " ", "  ", "\t", "\u{a0}", " \u{3000}\n"]
+
+// All that a reader can see of a gap is whether there is one.
+test "a name is refused exactly when it looks like a saved one, whichever version saved that" {
+  with_server(() => {
+    (unique, is_old) = (each(Unique.all), each(false, true))
+    for i, saved_gap in gaps {
+      for j, typed_gap in gaps {
+        saved = ["à", "b", "{i}.{j}"].join(saved_gap)
+        if is_old {
+          unique.add_as_first_release(saved)
+        } else {
+          expect unique.add(saved).status() == 201
+        }
+
+        typed = ["", "À", "B", "{i}.{j}", ""].join(typed_gap)
+        reply = unique.add(typed)
+        if saved_gap.is_empty() == typed_gap.is_empty() {
+          expect is_conflict(reply, unique.code)
+        } else {
+          expect reply.status() == 201 and reply.text_at(unique.field) == typed
+        }
+      }
+    }
+  })
+}
+
+test "each of Unicode's white spaces counts as a space, and the characters beside them don't" {
+  with_server(() => {
+    unique = each(Unique.all)
+    expect unique.add("East 1851").status() == 201
+    for code in 1..0xffff {
+      near = [code - 1, code, code + 1].filter_map(other => Char.of(u32(other)))
+      if not near.any(other => other.is_space()) { continue }
+      between = near[1]
+      reply = unique.add("East{between}1851")
+      expect if between.is_space() {
+        is_conflict(reply, unique.code)
+      } else {
+        reply.status() == 201
+      }
+    }
+  })
+}
+
+test "when three spacings of a name are added at once, one is" {
+  with_server(() => {
+    (unique, names) = (each(Unique.all), ["East  1851", "East\t1851", "East\u{a0}1851"])
+    replies = simulate(only: [], () => tasks.map_index(3, i => unique.add(names[i])))
+    expect replies.count(reply => reply.status() == 201) == 1
+    expect replies.count(reply => is_conflict(reply, unique.code)) == 2
+  })
+}
