@@ -8,7 +8,6 @@
 - **What about Old Style dates?** Dates are Gregorian, so a volunteer has to convert them. 29 February 1700 is refused.
 - **Does a baptism with no age mean an infant?** No, since adults were baptised too. It allows any age from 0 to 125. For an infant, transcribe the age 0.
 - **Can someone be buried twice?** Two records of a burial on one day can be one person's, as with a register and its copy. So can two entries in one burial document, though those are probably two people. Burials on different days can't.
-- **When are two censuses the same?** Only if their names are. "East 1851" with a doubled or a non-breaking space is another census, and one person may be in both.
 - **Who may read the study?** Anyone with an account, and nobody else.
 - **Should account 1 have a token besides ADMIN_TOKEN?** It can. `POST /accounts/1/token` succeeds and ADMIN_TOKEN still works, and changing the setting doesn't end that token either. After a leak, do both, and replace the token of any account that was added or given one since. The alternative is to refuse that request.
 - **Should one account's use be limited?** It isn't, in what it stores or how many searches it runs. With 300,000 mentions, 40 pages at once from one account held others' writes for about a second.
@@ -24,7 +23,7 @@
 
 ## Other rules
 - Every document has a full date. A census page takes its census's, and all the pages of a census count as that one census. Two censuses may share a night, and one person may be in both.
-- A census's name and a document's title are unique, ignoring case and space at either end.
+- A census's name and a document's title are unique, ignoring case and space at either end, and counting any run of Unicode's white space as one space. They're kept and shown as typed. Twins that an earlier version saved both stay, as two censuses or documents, and their name is taken until both are withdrawn.
 - A document from the day of a burial doesn't clash with it. A person may be baptised more than once.
 - Names and places never make a clash. Suggestions that share a name with the person or one of their mentions come first, and within each half, those with a stated age.
 - Suggestions each fit the person alone, and may clash with one another. They're ranked afresh for each page, so after changing a person, start from the first page again, or some may be skipped.

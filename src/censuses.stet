@@ -4,12 +4,12 @@ import error
 import json { Json }
 import sql { Row }
 import time { Date }
-import unicode
 import server/db { Page, Tx }
 import server/http { Created, SignedIn }
 import server/row_ids { Id }
 import server/verbs { Verbs }
 import ./access { Censuses, Researcher }
+import ./database { white_space }
 import ./fields { Name, Paging, RecordDate }
 
 pub fn add_routes(edit router: http.Router<Text>) {
@@ -27,10 +27,17 @@ fn list_censuses(_: SignedIn<Text>, paging: Paging) -> Page<Census> {
 data NewCensus is Json { name: Name, date: RecordDate }
 
 fn add_census(researcher: Researcher, edit tx: Tx, new: NewCensus) -> Created<Census> {
+  key = fields.unique_key(new.name)
+
+  // The unique key doesn't see a twin that an earlier version saved with other spacing.
   Created(
     tx.execute_one<Census>("""
       insert into {access.censuses_to_change(researcher)} (name, name_key, date)
-      values ({new.name}, {unicode.name_key(new.name)}, {new.date})
+      select {new.name}, {key}, {new.date}::date
+      where not exists (
+        select 1 from {access.censuses()} twin
+        where twin.name_key <> regexp_replace(twin.name_key, {white_space}, ' ', 'g')
+          and regexp_replace(twin.name_key, {white_space}, ' ', 'g') = {key})
       on conflict (name_key) do nothing returning *
       """)
       else fail error.conflict("A census already has that name.", code: "name_taken")

@@ -1,7 +1,15 @@
 // The tables, and the rules that the database keeps.
+import sql
 import server/db
 import server/db_rules
 import server/idempotency_sql
+
+// A pattern for a run of Unicode's white space. What `\s` matches depends on the database's locale.
+// Migrations have this in them, so it can't be edited.
+pub const white_space: Sql = """
+  '[' || chr(9) || '-' || chr(13) || ' ' || chr(133) || chr(160) || chr(5760) || chr(8192) || '-'
+    || chr(8202) || chr(8232) || chr(8233) || chr(8239) || chr(8287) || chr(12288) || ']+'
+  """
 
 pub type Migrations {}
 
@@ -165,5 +173,25 @@ pub Migrations is db.Schema {
         """,
     ),
     db_rules.drop("has_a_birth_year"),
+
+    // The first release's keys kept the space between words. They stay as they are, since some may
+    // be twins, and these indexes find them by `fields.unique_key`. No new row is in either index,
+    // so two that are added at once don't conflict over their searches.
+    db.step(
+      "index_oddly_spaced_censuses",
+      """
+        create index concurrently if not exists census_oddly_spaced
+        on census (regexp_replace(name_key, {white_space}, ' ', 'g'))
+        where name_key <> regexp_replace(name_key, {white_space}, ' ', 'g')
+        """,
+    ),
+    db.step(
+      "index_oddly_spaced_documents",
+      """
+        create index concurrently if not exists document_oddly_spaced
+        on document (regexp_replace(title_key, {white_space}, ' ', 'g'))
+        where title_key <> regexp_replace(title_key, {white_space}, ' ', 'g')
+        """,
+    ),
   ]
 }

@@ -3,13 +3,13 @@ import error
 import json { Json }
 import sql { Row }
 import time { Date }
-import unicode
 import server/db { Page, Tx }
 import server/http { Created, SignedIn }
 import server/row_ids { Id }
 import server/verbs { Verbs }
 import ./access { Documents }
 import ./censuses { Census }
+import ./database { white_space }
 import ./fields { Name, Paging, RecordDate }
 import ./sightings { Occasion }
 
@@ -70,12 +70,19 @@ fn add_document(caller: SignedIn<Text>, edit tx: Tx, new: NewDocument) -> Create
     :burial(entry) => (:burial, entry, none)
   }
 
+  key = fields.unique_key(entry.title)
+
+  // The unique key doesn't see a twin that an earlier version saved with other spacing.
   Created(
     tx.execute_one<Document>("""
       insert into {access.own_documents(caller)}
         (kind, title, title_key, place, date, census_id, added_by)
-      values ({kind}, {entry.title}, {unicode.name_key(entry.title)}, {entry.place}, {entry.date},
-        {census_id}, {access.account_id(caller)})
+      select {kind}, {entry.title}, {key}, {entry.place}, {entry.date}::date,
+        {census_id}, {access.account_id(caller)}
+      where not exists (
+        select 1 from {access.documents()} twin
+        where twin.title_key <> regexp_replace(twin.title_key, {white_space}, ' ', 'g')
+          and regexp_replace(twin.title_key, {white_space}, ' ', 'g') = {key})
       on conflict (title_key) do nothing returning *
       """)
       else fail error.conflict("A document already has that title.", code: "title_taken")

@@ -7,6 +7,10 @@ import server/owned
 pub type Name = Text
   where it.char_count() <= 200 and not unicode.trim(it).is_empty(), "must have 1 to 200 characters"
 
+// Two censuses' names, or two documents' titles, are the same if they have the same words, in any
+// case.
+pub fn unique_key(name: Str) -> Text { unicode.words(unicode.name_key(name)).join(" ") }
+
 // A Date may be in the year 0, which the calendar and Postgres don't have.
 pub type RecordDate = Date where it.year >= 1, "must be in the year 1 or later"
 

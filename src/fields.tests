@@ -71,12 +71,16 @@ test "each of Unicode's white spaces counts as a space, and the characters besid
     for code in 1..0xffff {
       near = [code - 1, code, code + 1].filter_map(other => Char.of(u32(other)))
       if not near.any(other => other.is_space()) { continue }
+
+      // It's tried in a new name, and in one that the first release saved.
       between = near[1]
-      reply = unique.add("East{between}1851")
-      expect if between.is_space() {
-        is_conflict(reply, unique.code)
-      } else {
-        reply.status() == 201
+      unique.add_as_first_release("West{between}{code}")
+      for reply in [unique.add("East{between}1851"), unique.add("West {code}")] {
+        expect if between.is_space() {
+          is_conflict(reply, unique.code)
+        } else {
+          reply.status() == 201
+        }
       }
     }
   })
