@@ -4,7 +4,8 @@ import server/scenarios { anonymous }
 import server/test_db
 import server/two_worlds
 import ./scenes {
-  admin, census_body, entry, mention, propose, researcher, shut_out, test_keys, with_server,
+  admin, census_body, entry, is_conflict, mention, propose, researcher, shut_out, test_keys,
+  volunteer, with_new_token, with_server,
 }
 
 with scenarios
@@ -18,6 +19,23 @@ test "only admins hand out tokens, and a new token ends the last one" {
     expect anonymous().post("/accounts/2/token", "").status() == 401
     expect admin().post("/accounts/2/token", "").status() == 201
     expect rhys.post("/censuses", census_body("Eastmarch 1851", "1851-03-30")).status() == 401
+  })
+}
+
+test "account 1 can't be given a token, but another admin can" {
+  with_server(() => {
+    refused = admin().post("/accounts/1/token", "")
+    expect is_conflict(refused, "token_is_a_setting")
+    expect refused.text_at("error").contains("change ADMIN_TOKEN")
+    expect admin().get("/censuses").status() == 200
+    for lesser in [volunteer(), researcher()] {
+      expect lesser.post("/accounts/1/token", "").status() == 403
+    }
+
+    id = scenes.add_account("ada", "admin")
+    (former, ada) = (with_new_token("ada", id), with_new_token("ada", id))
+    expect former.get("/censuses").status() == 401
+    expect is_conflict(ada.post("/accounts/1/token", ""), "token_is_a_setting")
   })
 }
 

@@ -17,17 +17,17 @@ pub fn test_keys() -> FakeKeys {
 
 pub fn with_server(scene: fn()) { test_db.run(main.main, database.Migrations.steps, scene) }
 
-fn with_token(name: Str, token: Str) -> TestClient {
+pub fn with_token(name: Str, token: Str) -> TestClient {
   as_user(name).with_header("authorization", "Bearer {token}")
 }
 
 pub fn admin() -> TestClient { with_token("admin", admin_token) }
 
-fn add_account(name: Str, role: Str) -> Int {
+pub fn add_account(name: Str, role: Str) -> Int {
   created(admin().post("/accounts", json.object().put("name", name).put("role", role).finish()))
 }
 
-fn with_new_token(name: Str, account_id: Int) -> TestClient {
+pub fn with_new_token(name: Str, account_id: Int) -> TestClient {
   with_token(name, admin().post("/accounts/{account_id}/token", "").text_at("token"))
 }
 

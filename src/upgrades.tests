@@ -5,7 +5,7 @@ import server/db { Schema }
 import server/scenarios { anonymous, start, start_command, wait_for }
 import server/test_db
 import ./main
-import ./scenes { admin, census_body, is_conflict, test_keys }
+import ./scenes { admin, census_body, is_conflict, test_keys, with_token }
 
 with scenarios
 with Keys, keys.KeyChecks = test_keys()
@@ -123,5 +123,22 @@ test "saved twins both stay, and each saved name is taken however it's spaced" {
     }
 
     expect admin().post("/censuses", east).status() == 201
+  })
+}
+
+// ## Tokens
+
+const two_admins_tokens: Sql = """
+  update account set token_hash = sha256('a spare token');
+  insert into account (name, role, token_hash) values ('ada', 'admin', sha256('a second token'))
+  """
+
+test "a token that account 1 was given stops working, and no other does" {
+  with_old_study([twin_censuses, two_admins_tokens], () => {
+    upgrade()
+    expect with_token("spare", "a spare token").get("/censuses").status() == 401
+    for by in [admin(), with_token("ada", "a second token")] {
+      expect by.get("/censuses").int_at("items.size") == 3
+    }
   })
 }
