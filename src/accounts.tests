@@ -1,6 +1,6 @@
 import codec
 import keys
-import server/scenarios { anonymous }
+import server/scenarios { anonymous, start }
 import server/test_db
 import server/two_worlds
 import ./scenes {
@@ -36,6 +36,48 @@ test "account 1 can't be given a token, but another admin can" {
     (former, ada) = (with_new_token("ada", id), with_new_token("ada", id))
     expect former.get("/censuses").status() == 401
     expect is_conflict(ada.post("/accounts/1/token", ""), "token_is_a_setting")
+  })
+}
+
+// Returns the account that a token signs in as, by whom its work is put down to.
+fn account_of(token: Str, document_id: Int) -> Int? {
+  reply = scenes.with_token("someone", token)
+    .post("/documents/{document_id}/mentions", `{"name":"Ann Quill"}`)
+  if reply.status() == 401 { none } else { reply.int_at("added_by") }
+}
+
+type Replacement = setting | token_of(Int)
+
+// Whatever is answered with success has to end every token that the account had.
+test "each account has just its latest token, and account 1's is ADMIN_TOKEN" {
+  with_server(() => {
+    burial = entry(admin(), "burial", "1860-05-01")
+    expect scenes.add_account("ada", "admin") == 2
+    var setting: Text = scenes.admin_token
+    var issued: List<Text> = [copy setting], latest = Map.of_pairs([(copy setting, 1)])
+    for turn in 0..3 {
+      (account, token) = match each(Replacement.setting, :token_of(1), :token_of(2)) {
+        :setting => {
+          setting = "the admin's token, number {turn}"
+          Keys.put("ADMIN_TOKEN", setting)
+          start([])
+          (1, copy setting)
+        }
+        :token_of(id) => {
+          reply = scenes.with_token("admin", setting).post("/accounts/{id}/token", "")
+          if reply.status() != 201 { continue }
+          (id, reply.text_at("token"))
+        }
+      }
+
+      issued.push(token)
+      latest.retain((_, owner) => owner != account)
+      latest[token] = account
+      for tried in issued {
+        expect account_of(tried, burial) == latest.get(tried)
+        expect (latest.get(tried) == 1) == (tried == setting)
+      }
+    }
   })
 }
 

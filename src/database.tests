@@ -106,6 +106,16 @@ test "the database lets a mention move only to the survivor of a merge, and neve
   })
 }
 
+test "the database keeps no token for account 1, whatever writes it" {
+  with_server(() => {
+    _ = researcher()
+    expect breaks("admin_token_is_a_setting", [
+      "update account set token_hash = sha256('a') where id = 1",
+    ])
+    expect objection(["update account set token_hash = sha256('a') where id = 2"]) is none
+  })
+}
+
 test "the database refuses to change a transcription" {
   with_server(() => {
     rhys = researcher()
