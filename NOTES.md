@@ -9,7 +9,6 @@
 - **Does a baptism with no age mean an infant?** No, since adults were baptised too. It allows any age from 0 to 125. For an infant, transcribe the age 0.
 - **Can someone be buried twice?** Two records of a burial on one day can be one person's, as with a register and its copy. So can two entries in one burial document, though those are probably two people. Burials on different days can't.
 - **Who may read the study?** Anyone with an account, and nobody else.
-- **Should account 1 have a token besides ADMIN_TOKEN?** It can. `POST /accounts/1/token` succeeds and ADMIN_TOKEN still works, and changing the setting doesn't end that token either. After a leak, do both, and replace the token of any account that was added or given one since. The alternative is to refuse that request.
 - **Should one account's use be limited?** It isn't, in what it stores or how many searches it runs. With 300,000 mentions, 40 pages at once from one account held others' writes for about a second.
 
 ## Rules that must always hold
@@ -20,6 +19,7 @@
 5. A person's birth range is exactly the overlap of the ranges that their mentions allow, and it's never empty, in an upgraded study too.
 6. A grouping that could be one real person is never called a contradiction, so neither are the truthful records of a life of up to 125 years. One that can't be changes nothing, and is told which documents clash.
 7. A suggested mention is unattached, and would fit.
+8. Only the current ADMIN_TOKEN signs in as account 1.
 
 ## Other rules
 - Every document has a full date. A census page takes its census's, and all the pages of a census count as that one census. Two censuses may share a night, and one person may be in both.
@@ -31,4 +31,4 @@
 - To move a mention, detach it first. An individual may have no mentions.
 - The survivor of a merge keeps their name. The other's page redirects to theirs with 308, keeping its query, and a change to the other gets 409. To undo a merge, detach the mentions and make a new individual.
 - An individual has at most 200 mentions. A name, title or place has at most 200 characters, a mention's text 2,000, and an age or its margin is at most 200.
-- ADMIN_TOKEN signs in as account 1, until the setting is changed.
+- Changing ADMIN_TOKEN ends no other account's token. After a leak, also replace the token of any account that was added or given one since.

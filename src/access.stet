@@ -28,8 +28,9 @@ pub Researcher is verbs.Caller<Text> {
   }
 }
 
-// The first migration adds this account, which is an admin's.
-const admin_id: Str = "1"
+// The first migration adds this account, which is an admin's. A constraint keeps it from having a
+// stored token.
+pub const admin_id = 1
 
 data TokenOwner is Row { id: Int, role: Role }
 
@@ -40,7 +41,7 @@ pub fn sign_in(request: http.SignInRequest, admin_token: keys.Key) -> auth.SignI
   }
 
   if proof is not none {
-    return auth.by_proof_lookup(proof, _ => :found(copy admin_id, Int(Role.admin)))
+    return auth.by_proof_lookup(proof, _ => :found("{admin_id}", Int(Role.admin)))
   }
 
   auth.by_hash(request.bearer(), hash => {

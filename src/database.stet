@@ -193,5 +193,12 @@ pub Migrations is db.Schema {
         where title_key <> regexp_replace(title_key, {white_space}, ' ', 'g')
         """,
     ),
+    db.step(
+      "admin_token_is_a_setting",
+      """
+        update account set token_hash = null where id = 1;
+        alter table account add constraint admin_token_is_a_setting check (id <> 1 or token_hash is null)
+        """,
+    ),
   ]
 }
