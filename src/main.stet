@@ -13,6 +13,7 @@ import ./accounts
 import ./attachments
 import ./censuses
 import ./contradictions
+import ./database
 import ./documents
 import ./individuals
 import ./mentions
@@ -52,7 +53,9 @@ pub fn main() {
   // Transactions behave as if they ran one at a time, across all copies of the server. So what a
   // handler has checked is still true when it commits.
   var opened = db.open_from_settings(db.all_serializable())
-  upgrades.migrate(edit opened)
+  opened.migrate<database.Migrations>() catch e {
+    with Db = opened { fail upgrades.explain(e) }
+  }
 
   // Up to four cores serve requests. They share what's created above, and the database's
   // connections. Each has its own copy of anything that's created inside this call.

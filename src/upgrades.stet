@@ -1,25 +1,22 @@
-// Brings a study that an earlier version saved up to date, or says what's in the way.
+// Says what's in the way of upgrading a study that an earlier version saved.
+import error
 import server/config
-import server/db { Db }
+import server/db
 import ./access
-import ./database
 
-// If a saved individual has no birth year now that a life has a limit, this fails with the study
-// unchanged, so that they can be put right in the earlier version.
-pub fn migrate(edit opened: db.Database) {
-  opened.migrate<database.Migrations>() catch e {
-    if e.cause is not :setting { fail e }
+// Returns what to tell the operator when migrating has failed. If a saved individual has no birth
+// year now that a life has a limit, the study is unchanged, so the earlier version can put it
+// right.
+pub fn explain(take failure: error.Error) -> error.Error {
+  if failure.cause is not :setting { return failure }
 
-    // If there's no study to read, the migration's own failure says why.
-    with Db = opened {
-      ids = without_a_birth_year() catch _ { fail e }
-      if ids.is_empty() { fail e }
-      fail config.exit_error(
-        2,
-        "A mention with no age now allows an age of at most 125, which leaves some individuals no birth year. Detach the wrong mentions in the earlier version, and start again. Their ids, up to the first fifty, are {ids}",
-      )
-    }
-  }
+  // If there's no study to read, the migration's own failure says why.
+  ids = without_a_birth_year() catch _ { return failure }
+  if ids.is_empty() { return failure }
+  config.exit_error(
+    2,
+    "A mention with no age now allows an age of at most 125, which leaves some individuals no birth year. Detach the wrong mentions in the earlier version, and start again. Their ids, up to the first fifty, are {ids}",
+  )
 }
 
 // Those who break the migration's rule, has_a_birth_year_within_125.

@@ -6,6 +6,7 @@ import server/scenarios { anonymous, start, start_command, wait_for }
 import server/test_db
 import ./main
 import ./scenes { admin, census_body, is_conflict, test_keys, with_token }
+import ./database
 
 with scenarios
 with Keys, keys.KeyChecks = test_keys()
