@@ -19,9 +19,8 @@ pub spec fn Criteria.admits(self, other: Sighting) -> Bool {
     other.occasion is not :burial or other.date >= last_seen
   }
 
-  youngest = if other.age is some(age) { max(age.years - age.margin, 0) } else { 0 }
+  (youngest, oldest) = other.ages()
   is_not_too_old = if @births.earliest is some(earliest) { other.date.year - youngest >= earliest }
-  oldest = if other.age is some(age) { age.years + age.margin } else { 125 }
   is_not_too_young = if @births.latest is some(latest) { other.date.year - oldest - 1 <= latest }
 
   is_in_new_census

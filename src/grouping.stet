@@ -214,7 +214,7 @@ pub fn judge(group: [Sighting]) -> Verdict {
 }
 
 // The truthful records of a life of up to 125 years are never refused, whichever order they come
-// in. Nor are those of a longer one, if the records from after that give an age.
+// in. Nor are those of a longer one, if the records from after that give an age or have a ruling.
 pub proof fn a_real_life_fits(group: [Sighting], born: Date, buried: Date) {
   require is_once_in_each_census(group)
   require every sighting in group {
@@ -229,12 +229,29 @@ pub proof fn a_real_life_fits(group: [Sighting], born: Date, buried: Date) {
   claim judge(group) is :fits(_)
 }
 
-// Nobody who's accepted is older at a mention than it says, or than 125 if it gives no age. Their
-// other mentions show how old they must be, to within the year that a birthday may make up.
+// Nobody who's accepted is older at a mention than its ruling says, or else its age with its
+// census's settings, or else 125. Their other mentions show how old they must be, to within the
+// year that a birthday may make up.
 pub proof fn no_life_is_endless(group: [Sighting], earlier: Sighting, later: Sighting) {
   require judge(group) is :fits(_), group.has(earlier), group.has(later)
   claim later.date.year - earlier.date.year - 1
-    <= if later.age is some(age) { age.years + age.margin } else { 125 }
+    <= if later.ruled is some(ruled) {
+      ruled.oldest
+    } else if later.age is some(age) {
+      census = later.census_ages
+      age.years + max(age.margin, census.margin) + if census.rounded_down { 4 } else { 0 }
+    } else {
+      125
+    }
+}
+
+// However two mentions' ages are weighed, nobody is in one census twice or alive after their
+// burial.
+pub proof fn weighing_excuses_only_ages(a: Sighting, b: Sighting, weighed: [Sighting; 2]) {
+  require reason_against(a, b) is some(reason) and reason is not :no_common_birth_year
+  require weighed[0].occasion == a.occasion and weighed[0].date == a.date
+  require weighed[1].occasion == b.occasion and weighed[1].date == b.date
+  claim reason_against(weighed[0], weighed[1]) == reason_against(a, b)
 }
 
 // Detaching a mention never makes the rest contradict each other.

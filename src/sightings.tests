@@ -27,3 +27,36 @@ test "each mention narrows the range, in any order" {
   expect birth_range(sightings) == between(1820, 1820)
   expect birth_range(sightings.reversed()) == between(1820, 1820)
 }
+
+fn counted(age: Age?, margin: Years, rounded_down: Bool) -> Sighting {
+  Sighting {
+    ..seen(1841, age),
+    occasion: :census(1),
+    census_ages: CensusAges { margin, rounded_down },
+  }
+}
+
+test "the larger of a census's margin and a mention's own applies" {
+  expect counted(Age { years: 20, margin: 1 }, 3, false).ages() == (17, 23)
+  expect counted(Age { years: 20, margin: 3 }, 1, false).ages() == (17, 23)
+  expect counted(Age { years: 2 }, 200, false).ages() == (0, 202)
+  expect counted(none, 200, true).ages() == (0, 125)
+}
+
+test "rounding down adds four years to 15, 20, 25 and so on, on top of any margin" {
+  for years in [15, 20, 200] {
+    expect counted(Age { years }, 0, true).ages() == (years, years + 4)
+  }
+
+  for years in [0, 10, 14, 16, 22] {
+    expect counted(Age { years }, 0, true).ages() == (years, years)
+  }
+
+  expect counted(Age { years: 15 }, 2, true).ages() == (13, 21)
+}
+
+test "a ruling allows exactly its ages, whatever else is said" {
+  age = each(none, some(Age { years: 20, margin: 3 }))
+  ruled = Sighting { ..counted(age, 9, true), ruled: RuledAges { youngest: 130, oldest: 131 } }
+  expect ruled.births() == between(1709, 1711)
+}
