@@ -9,16 +9,20 @@ import server/http { Created, SignedIn }
 import server/row_ids { Id }
 import server/verbs { Verbs }
 import ./access { Censuses, Researcher }
+import ./contradictions
 import ./database { white_space }
 import ./fields { Name, Paging, RecordDate }
+import ./mentions
+import ./sightings { CensusAges }
 
 pub fn add_routes(edit router: http.Router<Text>) {
   router.read("GET /censuses", list_censuses)
   router.change("POST /censuses", add_census)
   router.change("DELETE /censuses/:id", withdraw_census)
+  router.change("PUT /censuses/:id/ages", weigh_ages)
 }
 
-pub data Census is Json, Row { id: Id<Censuses>, name: Text, date: Date }
+pub data Census is Json, Row { id: Id<Censuses>, name: Text, date: Date, ages: CensusAges }
 
 fn list_censuses(_: SignedIn<Text>, paging: Paging) -> Page<Census> {
   db.page<Census>(access.censuses(), "id", paging.page())
@@ -50,4 +54,40 @@ fn withdraw_census(researcher: Researcher, edit tx: Tx, id: Int) {
   }
 
   tx.must_change("delete from {access.censuses_to_change(researcher)} where id = {id}")
+}
+
+// ## Weighing its ages
+
+// It saves the settings and then looks at what they've done, since a refusal undoes them.
+fn weigh_ages(researcher: Researcher, edit tx: Tx, id: Int, ages: CensusAges) -> Census {
+  census = tx.execute_one<Census>("""
+    update {access.censuses_to_change(researcher)}
+    set margin = {ages.margin}, rounded_down = {ages.rounded_down}
+    where id = {id} returning *
+    """)
+    else fail error.not_found("There's no census {id}.")
+
+  stranded = without_a_birth_year(edit tx, id)
+  if stranded.first() is some(first) {
+    fail contradictions.refusal_of_settings(first.total, stranded.map(one => one.individual_id))
+  }
+
+  census
+}
+
+data Stranded is Row { individual_id: Int, total: Int }
+
+// Returns the first few of the people in a census who have no birth year, and how many there are.
+// The database does the search, since a census may have too many to load.
+fn without_a_birth_year(edit tx: Tx, census_id: Int) -> List<Stranded> {
+  tx.all<Stranded>("""
+    select individual_id, count(*) over () as total
+    from {mentions.with_births(mentions.with_documents())} m
+    where individual_id in (
+      select counted.individual_id from {mentions.with_documents()} counted
+      where counted.census_id = {census_id})
+    group by individual_id
+    having max(earliest_birth) > min(latest_birth)
+    order by individual_id limit {contradictions.max_listed}
+    """)
 }

@@ -1,4 +1,5 @@
-// The refusal of a grouping, which names the documents that clash.
+// The refusal of a grouping, which names the documents that clash, and of a census's settings,
+// which names the people whom they'd rule out.
 import error
 import json { Json }
 import server/http
@@ -8,7 +9,7 @@ import ./mentions { Mention, sightings_of }
 import ./sightings { BirthRange }
 
 // Every pair in a large grouping may clash, so a reply lists the first few and counts them all.
-const max_listed = 50
+pub const max_listed = 50
 
 const attachment_name: Str = "contradiction"
 
@@ -84,6 +85,26 @@ pub fn refusal(group: [Mention], clashes: [Clash]) -> error.Error {
 
   // An error's own message is logged, so it can't hold what people have typed.
   conflict = error.conflict("These mentions can't be one person.", code: "contradiction")
+  error.with_attachment(conflict, attachment_name, json.encode(body).into_bytes())
+}
+
+data SettingsBody is Json {
+  error: Text,
+  code: Text,
+  individual_count: Int,
+  individual_ids: List<Int>,
+}
+
+pub fn refusal_of_settings(individual_count: Int, take individual_ids: List<Int>) -> error.Error {
+  body = SettingsBody {
+    error: "Those settings would leave {individual_count.with_noun("individual", "individuals")} no birth year.",
+    code: "would_contradict",
+    individual_count,
+    individual_ids,
+  }
+
+  conflict =
+    error.conflict("Those settings would leave someone no birth year.", code: "would_contradict")
   error.with_attachment(conflict, attachment_name, json.encode(body).into_bytes())
 }
 

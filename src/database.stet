@@ -200,5 +200,41 @@ pub Migrations is db.Schema {
         alter table account add constraint admin_token_is_a_setting check (id <> 1 or token_hash is null)
         """,
     ),
+
+    // An earlier version would take every age as it was written, and so show people with no birth
+    // year. It mustn't start.
+    db.step(
+      "add_census_ages",
+      """
+        alter table census
+          add margin integer not null default 0 check (margin between 0 and 200),
+          add rounded_down boolean not null default false
+        """,
+    ).block_rollback(),
+    db_rules.on_update(
+      "census_is_final_but_for_its_ages",
+      "census",
+      "new.id = old.id and new.name = old.name and new.name_key = old.name_key and new.date = old.date",
+    ),
+    db_rules.drop("census_is_final"),
+    db_rules.always(
+      "has_a_birth_year_as_weighed",
+      "individual",
+      """
+        (select coalesce(
+          max(date_part('year', d.date) - 1 - coalesce(
+            m.age + greatest(m.age_margin, c.margin)
+              + case when c.rounded_down and m.age >= 15 and m.age % 5 = 0 then 4 else 0 end,
+            125))
+            <= min(date_part('year', d.date) - greatest(m.age - greatest(m.age_margin, c.margin), 0)),
+          true)
+        from attachment a
+        join mention m on m.id = a.mention_id
+        join document d on d.id = m.document_id
+        left join census c on c.id = d.census_id
+        where a.individual_id = individual.id)
+        """,
+    ),
+    db_rules.drop("has_a_birth_year_within_125"),
   ]
 }

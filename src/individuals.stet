@@ -74,10 +74,11 @@ fn Person.new(individual: Individual, evidence: [Mention]) -> Person {
   }
 
   // It shows the mentions as they were transcribed, and the range follows from their ages and
-  // dates.
+  // dates, and their censuses' settings.
   claim every at in 0..evidence.size { result.mentions[at].shows(evidence[at]) }
   claim every year: Int {
-    result.birth_range.includes(year) == every shown in result.mentions { shown.allows(year) }
+    result.birth_range.includes(year)
+      == every at, shown in result.mentions { shown.allows(evidence[at].census_ages, year) }
   }
 
   Person {

@@ -4,15 +4,11 @@ import server/scenarios { Reply, TestClient }
 import server/test_db
 import ./scenes {
   attach, census, detach, entry, ids, individual, is_conflict, mention, merge, page, propose,
-  researcher, test_keys, volunteer, with_server,
+  range_in, researcher, test_keys, volunteer, with_server,
 }
 
 with scenarios
 with Keys, keys.KeyChecks = test_keys()
-
-fn range_in(person: Reply) -> (Int, Int) {
-  (person.int_at("birth_range.earliest"), person.int_at("birth_range.latest"))
-}
 
 test "each mention narrows a person's birth range, and their page has them in order of date" {
   with_server(() => {

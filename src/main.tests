@@ -344,6 +344,7 @@ fn set_up(name: Str) -> Customer {
   (rhys, vera) = (researcher("{name} senior"), volunteer(name))
   census_id = created(rhys.post("/censuses", scenes.census_body(name, "1851-03-30")))
   _ = created(rhys.post("/censuses", scenes.census_body("{name}'s spare", "1861-04-07")))
+  _ = scenes.set_ages(rhys, census_id, 1, true)
   folio = page(vera, census_id, name)
   _ = page(vera, census_id, "{name}'s spare")
   _ = page(rhys, census_id, "{name} senior's spare")

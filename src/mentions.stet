@@ -11,7 +11,7 @@ import server/verbs { Verbs }
 import ./access { Mentions }
 import ./documents { Document }
 import ./fields { Name, Paging }
-import ./sightings { Age, BirthRange, Sighting, Years }
+import ./sightings { Age, BirthRange, CensusAges, Sighting, Years, max_unstated_age }
 
 pub fn add_routes(edit router: http.Router<Text>) {
   router.read("GET /mentions", list_mentions)
@@ -33,14 +33,17 @@ pub data Mention is Row {
   added_by: Int,
   individual_id: Int?,
   document: Document,
+  census_ages: CensusAges,
 }
 
 pub fn with_documents() -> sql.Rows<Mention> {
   """
     select m.id as mention_id, m.name, m.name_key, m.age, m.age_margin, m.text, m.added_by,
-      a.individual_id, d.id, d.kind, d.title, d.place, d.date, d.census_id
+      a.individual_id, d.id, d.kind, d.title, d.place, d.date, d.census_id,
+      coalesce(c.margin, 0) as margin, coalesce(c.rounded_down, false) as rounded_down
     from {access.mentions()} m
     join {access.documents()} d on d.id = m.document_id
+    left join {access.censuses()} c on c.id = d.census_id
     left join {access.attachments()} a on a.mention_id = m.id
     """
 }
@@ -51,6 +54,22 @@ pub fn unattached() -> sql.Rows<Mention> {
   """
     select * from {with_documents()} m
     where not exists (select 1 from {access.attachments()} held where held.mention_id = m.mention_id)
+    """
+}
+
+pub data WithBirths is Row { mention: Mention, earliest_birth: Int, latest_birth: Int }
+
+// This is `Sighting.births` in SQL, for searches. `greatest` skips a null, so a mention with no age
+// allows a birth up to its own year.
+pub fn with_births(rows: sql.Rows<Mention>) -> sql.Rows<WithBirths> {
+  """
+    select *,
+      date_part('year', date)::int - 1 - coalesce(
+        age + greatest(age_margin, margin)
+          + case when rounded_down and age >= 15 and age % 5 = 0 then 4 else 0 end,
+        {max_unstated_age}) as earliest_birth,
+      date_part('year', date)::int - greatest(age - greatest(age_margin, margin), 0) as latest_birth
+    from {rows} m
     """
 }
 
@@ -83,11 +102,14 @@ pub fn Mention.sighting(self) -> Sighting {
     @age is none
   }
 
+  claim result.census_ages == @census_ages
+
   Sighting {
     mention_id: @mention_id.value,
     occasion: @document.occasion(),
     date: @document.date,
     age: @age.map(years => Age { years, margin: @age_margin }),
+    census_ages: @census_ages,
   }
 }
 
@@ -122,14 +144,21 @@ pub spec fn View.shows(self, mention: Mention) -> Bool {
     and @document == mention.document
 }
 
-// Whether a reader who has only the age, margin and date that are shown could accept this birth
+// Whether a reader who has only what's shown, and the census's settings, could accept this birth
 // year. The person was one of two ages on that date, depending on their birthday.
-pub spec fn View.allows(self, birth_year: Int) -> Bool {
+pub spec fn View.allows(self, census: CensusAges, birth_year: Int) -> Bool {
   after_birthday = @document.date.year - birth_year
   any age in [after_birthday - 1, after_birthday] {
     age >= 0
       and if @age is some(stated) {
-        stated - @age_margin <= age <= stated + @age_margin
+        margin = max(@age_margin, census.margin)
+        top = if census.rounded_down and stated >= 15 and stated % 5 == 0 {
+          stated + 4
+        } else {
+          stated
+        }
+
+        stated - margin <= age <= top + margin
       } else {
         age <= 125
       }
@@ -138,7 +167,9 @@ pub spec fn View.allows(self, birth_year: Int) -> Bool {
 
 pub fn Mention.view(self) -> View {
   claim result.shows(self)
-  claim every year: Int { result.birth_range.includes(year) == result.allows(year) }
+  claim every year: Int {
+    result.birth_range.includes(year) == result.allows(@census_ages, year)
+  }
 
   View {
     id: @mention_id,

@@ -65,6 +65,16 @@ pub fn census(by: TestClient, date: Str) -> Int {
   created(by.post("/censuses", census_body("Census of {date}", date)))
 }
 
+pub fn set_ages(by: TestClient, census_id: Int, margin: Int, rounded_down: Bool) -> Reply {
+  body = json.object().put("margin", margin).put("rounded_down", rounded_down).finish()
+  by.put("/censuses/{census_id}/ages", body)
+}
+
+// Returns the birth range of the mention or the person in a reply.
+pub fn range_in(reply: Reply) -> (Int, Int) {
+  (reply.int_at("birth_range.earliest"), reply.int_at("birth_range.latest"))
+}
+
 pub fn page_body(title: Str, census_id: Int) -> Text {
   json.object()
     .put("kind", "census")

@@ -1,5 +1,6 @@
 // What one mention says about a person, and the birth years that several leave open.
 import json { Json }
+import sql { Row }
 import time { Date }
 
 // Documents claim some unlikely ages, and a volunteer copies them all the same.
@@ -13,6 +14,8 @@ pub data Age { years: Years, margin: Years = 0 }
 
 // How far a researcher trusts a census's stated ages.
 pub data CensusAges { margin: Years, rounded_down: Bool }
+pub CensusAges is Json
+pub CensusAges is Row
 
 // A new census's settings, which also suit a mention that isn't from a census.
 pub const as_written = CensusAges { margin: 0, rounded_down: false }

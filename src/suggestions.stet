@@ -6,7 +6,7 @@ import ./attachments
 import ./criteria { Criteria }
 import ./grouping
 import ./mentions { Mention }
-import ./sightings { Sighting, max_unstated_age }
+import ./sightings { Sighting }
 
 // The lowest rank comes first. A name isn't evidence, since spellings vary, so it only sets the
 // order.
@@ -37,28 +37,19 @@ fn confirmed(known: [Sighting], mention: Mention) -> mentions.View {
 
 // The conditions are those of `Criteria.admits`, one for one.
 fn candidates(wanted: Criteria, name_keys: [Text]) -> sql.Rows<Candidate> {
-  var rows: sql.Rows<Candidate> = """
-    select *,
-      case when name_key = any({name_keys}) then 0 else 2 end + (age is null)::int as rank
-    from {mentions.unattached()} m
-    """
-
+  var rows = mentions.with_births(mentions.unattached())
   rows = rows.where("census_id is null or census_id <> all({wanted.census_ids})")
   if wanted.buried_on is some(buried_on) { rows = rows.where("date <= {buried_on}") }
   if wanted.last_seen is some(last_seen) {
     rows = rows.where("kind <> 'burial' or date >= {last_seen}")
   }
 
-  // `greatest` skips a null, so a mention with no age allows a birth up to its own year.
-  if wanted.births.earliest is some(earliest) {
-    rows = rows.where("date_part('year', date) - greatest(age - age_margin, 0) >= {earliest}")
-  }
+  if wanted.births.earliest is some(earliest) { rows = rows.where("latest_birth >= {earliest}") }
+  if wanted.births.latest is some(latest) { rows = rows.where("earliest_birth <= {latest}") }
 
-  if wanted.births.latest is some(latest) {
-    rows = rows.where(
-      "date_part('year', date) - coalesce(age + age_margin, {max_unstated_age}) - 1 <= {latest}"
-    )
-  }
-
-  rows
+  """
+    select *,
+      case when name_key = any({name_keys}) then 0 else 2 end + (age is null)::int as rank
+    from {rows} m
+    """
 }
