@@ -10,6 +10,9 @@ import ./access
 pub fn explain(take failure: error.Error) -> error.Error {
   if failure.cause is not :setting { return failure }
 
+  // Once a study is past that step, its people may rightly break the rule, by a weighed age.
+  if not failure.operator_message().contains("has_a_birth_year_within_125") { return failure }
+
   // If there's no study to read, the migration's own failure says why.
   ids = without_a_birth_year() catch _ { return failure }
   if ids.is_empty() { return failure }

@@ -2,10 +2,10 @@
 import keys
 import sql
 import server/db { Schema }
-import server/scenarios { anonymous, start, start_command, wait_for }
+import server/scenarios { anonymous, kill, start, start_command, wait_for }
 import server/test_db
 import ./main
-import ./scenes { admin, census_body, is_conflict, test_keys, with_token }
+import ./scenes { admin, census_body, is_conflict, range_in, test_keys, with_token }
 import ./database
 
 with scenarios
@@ -141,5 +141,54 @@ test "a token that account 1 was given stops working, and no other does" {
     for by in [admin(), with_token("ada", "a second token")] {
       expect by.get("/censuses").int_at("items.size") == 3
     }
+  })
+}
+
+// ## Weighed ages
+
+// How many migrations there were before an age could be weighed.
+const before_weighing = 22
+
+// Individual 1 has a mention aged 20 and a baptism, and the rest are unattached.
+const rounded_census: Sql = """
+  insert into census (name, name_key, date) values ('East 1841', 'east 1841', '1841-06-06');
+  insert into document (kind, title, title_key, place, date, census_id, added_by) values
+    ('census', 'a', 'a', 'Alderby', '1841-06-06', 1, 1),
+    ('baptism', 'b', 'b', 'Alderby', '1820-09-10', null, 1),
+    ('baptism', 'c', 'c', 'Alderby', '1817-05-01', null, 1);
+  insert into mention (document_id, name, name_key, age, age_margin, text, added_by) values
+    (1, 'Ann', 'ann', 20, 0, '', 1), (2, 'Ann', 'ann', null, 0, '', 1),
+    (1, 'Ann', 'ann', 15, 3, '', 1), (3, 'Ann', 'ann', 0, 0, '', 1);
+  insert into individual (name, name_key) values ('Ann', 'ann');
+  insert into attachment (mention_id, individual_id) values (1, 1), (2, 1)
+  """
+
+test "a study from before ages were weighed opens with every birth range as it was" {
+  steps = database.Migrations.steps[..each(first_release, before_weighing)]
+  test_db.run(main.main, steps, autostart: false, inserts: [rounded_census], () => {
+    upgrade()
+    expect [1, 2, 3, 4].map(id => range_in(admin().get("/mentions/{id}")))
+      == [(1820, 1821), (1694, 1820), (1822, 1829), (1816, 1817)]
+    expect range_in(admin().get("/individuals/1")) == (1820, 1820)
+    expect admin().get("/censuses").json_at("items.0.ages") == `{"margin":0,"rounded_down":false}`
+  })
+}
+
+// They break the rule that the old refusal to start looks for, but that rule is gone.
+test "someone who relies on a weighed age isn't blamed when a later upgrade fails" {
+  with_old_study([rounded_census], () => {
+    upgrade()
+    expect scenes.set_ages(admin(), 1, 0, true).status() == 200
+    expect scenes.attach(admin(), 1, 4).status() == 200
+    kill()
+
+    with db.Pool = db.new_pool(), db.Db = test_db.of_scene() {
+      db.transaction(
+        tx => tx.must_change("update st_step set name = 'from_the_future' where blocks_rollback")
+      )
+    }
+
+    refusal = refusal_to_start()
+    expect refusal.contains("from_the_future") and not refusal.contains("no birth year")
   })
 }
