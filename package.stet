@@ -9,4 +9,5 @@ limits src/main.stet
   only src/access may use server/tables
   only src/attachments may use src/access.attachments_to_change
   only src/mentions may use src/access.own_mentions, src/access.mentions_to_withdraw
+  only src/rulings may use src/access.own_rulings, src/access.latest_rulings_to_change
   nobody may use db.unchecked

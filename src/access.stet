@@ -18,13 +18,13 @@ pub Role is Json
 pub Role is Row
 
 // A researcher or an admin.
-pub check Researcher {}
+pub check Researcher { pub account_id: Int }
 
 pub Researcher is verbs.Caller<Text> {
   checks = ["researcher"]
   role = Int(Role.researcher)
-  fn admit(take _by: SignedIn<Text>, _given: (), edit _tx: verbs.NoDatabase) -> Researcher {
-    Researcher {}
+  fn admit(take by: SignedIn<Text>, _given: (), edit _tx: verbs.NoDatabase) -> Researcher {
+    Researcher { account_id: account_id(by) }
   }
 }
 
@@ -116,6 +116,24 @@ pub fn own_mentions(caller: SignedIn<Text>) -> sql.Writable<Mentions, sql.Everyo
 
 pub fn mentions_to_withdraw(caller: SignedIn<Text>) -> sql.Writable<Mentions, sql.Everyone> {
   if is_researcher(caller) { Mentions.rows() } else { own_mentions(caller) }
+}
+
+pub type Rulings {}
+Rulings is tables.Shared { name = "ruling" }
+
+pub fn rulings() -> sql.Rows<Rulings> { Rulings.rows().read_only() }
+
+pub fn own_rulings(researcher: Researcher) -> sql.Writable<Rulings, sql.Everyone> {
+  Rulings.rows().restrict_to("ruled_by = {researcher.account_id}")
+}
+
+pub type LatestRulings {}
+LatestRulings is tables.Shared { name = "latest_ruling" }
+
+pub fn latest_rulings() -> sql.Rows<LatestRulings> { LatestRulings.rows().read_only() }
+
+pub fn latest_rulings_to_change(_: Researcher) -> sql.Writable<LatestRulings, sql.Everyone> {
+  LatestRulings.rows()
 }
 
 pub type Individuals {}

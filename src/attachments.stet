@@ -36,6 +36,17 @@ fn as_grouping(group: [Mention]) -> Grouping {
   }
 }
 
+// Fails with 409 unless an individual's mentions still fit, after a change to what one allows.
+pub fn check_still_fits(edit tx: Tx, individual_id: Int) {
+  claim if succeeds {
+    any evidence_for(_, whose) returned held {
+      whose == individual_id and grouping.could_be_one_person(sightings_of(held))
+    }
+  }
+
+  _ = as_grouping(evidence_for(edit tx, individual_id))
+}
+
 // Gives `joining` to an individual. It fails with 409 if one of them is already someone's, or if
 // they contradict each other or the individual's own mentions.
 pub fn add(edit tx: Tx, researcher: Researcher, individual_id: Int, joining: [Mention]) {

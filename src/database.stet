@@ -217,21 +217,59 @@ pub Migrations is db.Schema {
       "new.id = old.id and new.name = old.name and new.name_key = old.name_key and new.date = old.date",
     ),
     db_rules.drop("census_is_final"),
+
+    // A row of `ruling` is an entry, and one with no ages is a lift. `latest_ruling` lets a search
+    // join each mention to the entry that decides, without looking through the others.
+    db.step(
+      "create_ruling",
+      """
+        create table ruling (
+          id bigserial unique,
+          mention_id bigint not null references mention on delete cascade,
+          youngest integer,
+          oldest integer,
+          reason text not null,
+          ruled_by bigint not null references account,
+          ruled_at timestamptz not null,
+          primary key (mention_id, id),
+          constraint ruling_has_both_ages check ((youngest is null) = (oldest is null)),
+          constraint ruling_is_in_order check (0 <= youngest and youngest <= oldest and oldest <= 200));
+        create table latest_ruling (
+          mention_id bigint primary key,
+          ruling_id bigint not null,
+          foreign key (mention_id, ruling_id) references ruling on delete cascade)
+        """,
+    ),
+    db_rules.on_update("ruling_is_final", "ruling", "false"),
+    db_rules.on_delete(
+      "ruling_stays_with_its_mention",
+      "ruling",
+      "not exists (select 1 from mention m where m.id = old.mention_id)",
+    ),
+    db_rules.always(
+      "latest_ruling_decides",
+      "ruling",
+      "exists (select 1 from latest_ruling l where l.mention_id = ruling.mention_id and l.ruling_id >= ruling.id)",
+    ),
     db_rules.always(
       "has_a_birth_year_as_weighed",
       "individual",
       """
         (select coalesce(
           max(date_part('year', d.date) - 1 - coalesce(
+            r.oldest,
             m.age + greatest(m.age_margin, c.margin)
               + case when c.rounded_down and m.age >= 15 and m.age % 5 = 0 then 4 else 0 end,
             125))
-            <= min(date_part('year', d.date) - greatest(m.age - greatest(m.age_margin, c.margin), 0)),
+            <= min(date_part('year', d.date) - coalesce(
+              r.youngest, greatest(m.age - greatest(m.age_margin, c.margin), 0))),
           true)
         from attachment a
         join mention m on m.id = a.mention_id
         join document d on d.id = m.document_id
         left join census c on c.id = d.census_id
+        left join latest_ruling l on l.mention_id = m.id
+        left join ruling r on r.id = l.ruling_id
         where a.individual_id = individual.id)
         """,
     ),

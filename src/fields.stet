@@ -7,6 +7,11 @@ import server/owned
 pub type Name = Text
   where it.char_count() <= 200 and not unicode.trim(it).is_empty(), "must have 1 to 200 characters"
 
+// Why a researcher made a ruling, or lifted one.
+pub type Explanation = Text
+  where it.char_count() <= 2000 and not unicode.trim(it).is_empty(),
+    "must have 1 to 2000 characters"
+
 // Two censuses' names, or two documents' titles, are the same if they have the same words, in any
 // case.
 pub fn unique_key(name: Str) -> Text { unicode.words(unicode.name_key(name)).join(" ") }

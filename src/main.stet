@@ -17,6 +17,7 @@ import ./database
 import ./documents
 import ./individuals
 import ./mentions
+import ./rulings
 import ./upgrades
 
 // Whose a mention is changes in just these three ways, whatever routes are added.
@@ -31,6 +32,7 @@ fn add_routes(edit router: http.Router<Text>) {
   censuses.add_routes(edit router)
   documents.add_routes(edit router)
   mentions.add_routes(edit router)
+  rulings.add_routes(edit router)
   individuals.add_routes(edit router)
   router.health("/healthz", () => true)
 }

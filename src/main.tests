@@ -370,8 +370,13 @@ fn set_up(name: Str) -> Customer {
   hannah = individual(rhys, pair)
   for mention_id in pair { _ = detach(rhys, hannah, mention_id) }
 
+  _ = scenes.rule(rhys, found[0], 20, 30, name)
+  _ = scenes.lift(rhys, found[0])
+  _ = scenes.rule(rhys, found[0], 20, 40, name)
+
   // It can't make up a cursor.
-  for list in ["/censuses", "/documents", "/mentions", "/individuals"] {
+  entries = "/mentions/{found[0]}/rulings"
+  for list in ["/censuses", "/documents", "/mentions", "/individuals", entries] {
     _ = vera.get("{list}?after={vera.get("{list}?limit=1").text_at("next")}")
   }
 
@@ -387,12 +392,15 @@ fn set_up(name: Str) -> Customer {
     staff_only: ["/accounts/*"],
     refused: [
       (vera, "POST PUT PATCH DELETE /* except /documents/* /mentions/*"),
+      (vera, "POST /mentions/:id/rulings"),
       (scenes.shut_out("{name} junior"), "/* except /healthz"),
     ],
     never_changes: [
       ([vera], "select * from attachment"),
       ([vera], "select * from individual"),
       ([vera], "select * from census"),
+      ([vera], "select * from ruling"),
+      ([vera], "select * from latest_ruling"),
       ([vera], "select * from document where added_by <> {vera_id}"),
       ([vera], "select * from mention where added_by <> {vera_id}"),
       ([rhys, vera], "select id, name, role, token_hash::text from account"),

@@ -11,7 +11,8 @@ import server/verbs { Verbs }
 import ./access { Mentions }
 import ./documents { Document }
 import ./fields { Name, Paging }
-import ./sightings { Age, BirthRange, CensusAges, Sighting, Years, max_unstated_age }
+import ./rulings { LatestEntry, Ruling }
+import ./sightings { Age, BirthRange, CensusAges, RuledAges, Sighting, Years, max_unstated_age }
 
 pub fn add_routes(edit router: http.Router<Text>) {
   router.read("GET /mentions", list_mentions)
@@ -34,16 +35,20 @@ pub data Mention is Row {
   individual_id: Int?,
   document: Document,
   census_ages: CensusAges,
+  latest_entry: LatestEntry,
 }
 
 pub fn with_documents() -> sql.Rows<Mention> {
   """
     select m.id as mention_id, m.name, m.name_key, m.age, m.age_margin, m.text, m.added_by,
       a.individual_id, d.id, d.kind, d.title, d.place, d.date, d.census_id,
-      coalesce(c.margin, 0) as margin, coalesce(c.rounded_down, false) as rounded_down
+      coalesce(c.margin, 0) as margin, coalesce(c.rounded_down, false) as rounded_down,
+      r.youngest, r.oldest, r.reason, r.ruled_by, r.ruled_at
     from {access.mentions()} m
     join {access.documents()} d on d.id = m.document_id
     left join {access.censuses()} c on c.id = d.census_id
+    left join {access.latest_rulings()} l on l.mention_id = m.id
+    left join {access.rulings()} r on r.id = l.ruling_id
     left join {access.attachments()} a on a.mention_id = m.id
     """
 }
@@ -65,10 +70,12 @@ pub fn with_births(rows: sql.Rows<Mention>) -> sql.Rows<WithBirths> {
   """
     select *,
       date_part('year', date)::int - 1 - coalesce(
+        oldest,
         age + greatest(age_margin, margin)
           + case when rounded_down and age >= 15 and age % 5 = 0 then 4 else 0 end,
         {max_unstated_age}) as earliest_birth,
-      date_part('year', date)::int - greatest(age - greatest(age_margin, margin), 0) as latest_birth
+      date_part('year', date)::int - coalesce(
+        youngest, greatest(age - greatest(age_margin, margin), 0)) as latest_birth
     from {rows} m
     """
 }
@@ -102,7 +109,13 @@ pub fn Mention.sighting(self) -> Sighting {
     @age is none
   }
 
+  // And its census's settings, and the ruling in force.
   claim result.census_ages == @census_ages
+  claim if result.ruled is some(ages) {
+    @latest_entry.youngest == some(ages.youngest) and @latest_entry.oldest == some(ages.oldest)
+  } else {
+    @latest_entry.youngest is none
+  }
 
   Sighting {
     mention_id: @mention_id.value,
@@ -110,6 +123,8 @@ pub fn Mention.sighting(self) -> Sighting {
     date: @document.date,
     age: @age.map(years => Age { years, margin: @age_margin }),
     census_ages: @census_ages,
+    ruled: @latest_entry.ruling()
+      .map(ruling => RuledAges { youngest: ruling.youngest, oldest: ruling.oldest }),
   }
 }
 
@@ -127,10 +142,12 @@ pub data View {
   added_by: Int,
   individual_id: Int?,
   birth_range: BirthRange,
+  ruling: Ruling?,
   document: Document,
 }
 
 pub View is Json { writes_null = true }
+pub View is row_ids.Searchable { skip ruling }  // It's only deleted with the mention.
 
 // Whether everything but the birth range is the mention's own, unchanged.
 pub spec fn View.shows(self, mention: Mention) -> Bool {
@@ -141,6 +158,7 @@ pub spec fn View.shows(self, mention: Mention) -> Bool {
     and @text == mention.text
     and @added_by == mention.added_by
     and @individual_id == mention.individual_id
+    and @ruling == mention.latest_entry.ruling()
     and @document == mention.document
 }
 
@@ -150,7 +168,9 @@ pub spec fn View.allows(self, census: CensusAges, birth_year: Int) -> Bool {
   after_birthday = @document.date.year - birth_year
   any age in [after_birthday - 1, after_birthday] {
     age >= 0
-      and if @age is some(stated) {
+      and if @ruling is some(ruling) {
+        ruling.youngest <= age <= ruling.oldest
+      } else if @age is some(stated) {
         margin = max(@age_margin, census.margin)
         top = if census.rounded_down and stated >= 15 and stated % 5 == 0 {
           stated + 4
@@ -180,6 +200,7 @@ pub fn Mention.view(self) -> View {
     added_by: @added_by,
     individual_id: @individual_id,
     birth_range: @sighting().births(),
+    ruling: @latest_entry.ruling(),
     document: @document,
   }
 }

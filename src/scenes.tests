@@ -70,6 +70,21 @@ pub fn set_ages(by: TestClient, census_id: Int, margin: Int, rounded_down: Bool)
   by.put("/censuses/{census_id}/ages", body)
 }
 
+pub fn rule(
+  by: TestClient,
+  mention_id: Int,
+  youngest: Int,
+  oldest: Int,
+  reason: Str = "A slip",
+) -> Reply {
+  body = json.object().put("youngest", youngest).put("oldest", oldest).put("reason", reason)
+  by.post("/mentions/{mention_id}/rulings", body.finish())
+}
+
+pub fn lift(by: TestClient, mention_id: Int) -> Reply {
+  by.post("/mentions/{mention_id}/rulings", `{"lift":true,"reason":"It was right after all"}`)
+}
+
 // Returns the birth range of the mention or the person in a reply.
 pub fn range_in(reply: Reply) -> (Int, Int) {
   (reply.int_at("birth_range.earliest"), reply.int_at("birth_range.latest"))
