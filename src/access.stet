@@ -114,8 +114,11 @@ pub fn own_mentions(caller: SignedIn<Text>) -> sql.Writable<Mentions, sql.Everyo
   Mentions.rows().restrict_to("added_by = {account_id(caller)}")
 }
 
+// A mention's entries go with it, so a volunteer can't withdraw one that has any.
 pub fn mentions_to_withdraw(caller: SignedIn<Text>) -> sql.Writable<Mentions, sql.Everyone> {
-  if is_researcher(caller) { Mentions.rows() } else { own_mentions(caller) }
+  if is_researcher(caller) { return Mentions.rows() }
+  own_mentions(caller)
+    .where("not exists (select 1 from {rulings()} r where r.mention_id = mention.id)")
 }
 
 pub type Rulings {}

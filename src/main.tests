@@ -370,12 +370,13 @@ fn set_up(name: Str) -> Customer {
   hannah = individual(rhys, pair)
   for mention_id in pair { _ = detach(rhys, hannah, mention_id) }
 
+  entries = "/mentions/{found[0]}/rulings"
   _ = scenes.rule(rhys, found[0], 20, 30, name)
   _ = scenes.lift(rhys, found[0])
-  _ = scenes.rule(rhys, found[0], 20, 40, name)
+  _ = scenes.rule(rhys, mention(vera, burial, name: name), 20, 30, name)
+  _ = rhys.post(entries, `{"lift":false,"youngest":20,"oldest":40,"reason":"A slip"}`)
 
   // It can't make up a cursor.
-  entries = "/mentions/{found[0]}/rulings"
   for list in ["/censuses", "/documents", "/mentions", "/individuals", entries] {
     _ = vera.get("{list}?after={vera.get("{list}?limit=1").text_at("next")}")
   }

@@ -252,10 +252,14 @@ fn transcribe(caller: SignedIn<Text>, edit tx: Tx, id: Int, new: Transcription) 
 
 // A transcription is never edited. To correct one, withdraw it and transcribe it again.
 fn withdraw_mention(caller: SignedIn<Text>, edit tx: Tx, id: Int) {
-  find(edit tx, id).check_unattached()
+  mention = find(edit tx, id)
+  mention.check_unattached()
   deleted =
     tx.execute_and_count("delete from {access.mentions_to_withdraw(caller)} where id = {id}")
-  if deleted == 0 {
-    fail error.forbidden("Someone else transcribed that mention.")
+  if deleted > 0 { return }
+  if mention.added_by == access.account_id(caller) {
+    fail error.forbidden("Only a researcher can withdraw a mention that has been ruled on.")
   }
+
+  fail error.forbidden("Someone else transcribed that mention.")
 }

@@ -1,6 +1,7 @@
 import keys
 import tasks
 import server/scenarios { TestClient, wait }
+import server/test_db
 import ./scenes {
   attach, census, created, detach, entry, individual, is_conflict, lift, mention, merge, page,
   range_in, researcher, rule, set_ages, suggested, test_keys, volunteer, with_server,
@@ -190,5 +191,45 @@ test "when three rulings are made at once, the one that's listed last decides" {
     expect statuses == [201, 201, 201] and entry_count(rhys, buried) == 3
     expect rhys.get("/mentions/{buried}").json_at("ruling")
       == rhys.get("/mentions/{buried}/rulings").json_at("items.2")
+  })
+}
+
+// ## Withdrawing
+
+test "only a researcher withdraws a mention that has entries, and they go with it" {
+  with_server(() => {
+    (rhys, vera) = (researcher(), volunteer())
+    burial = entry(vera, "burial", "1880-02-02")
+    (buried, untouched) = (mention(vera, burial, 62), mention(vera, burial, 62))
+    expect rule(rhys, buried, 57, 62).status() == 201
+    expect vera.delete("/mentions/{buried}").status() == 403
+    expect lift(rhys, buried).status() == 201
+    refused = vera.delete("/mentions/{buried}")
+    expect refused.status() == 403 and refused.text_at("error").contains("ruled on")
+    expect entry_count(vera, buried) == 2
+    expect vera.delete("/mentions/{untouched}").status() == 204
+
+    ann = individual(rhys, [buried])
+    for by in [vera, rhys] {
+      expect is_conflict(by.delete("/mentions/{buried}"), "already_attached")
+    }
+
+    expect detach(rhys, ann, buried).status() == 200
+
+    expect rhys.delete("/mentions/{buried}").status() == 204
+    expect rhys.get("/mentions/{buried}/rulings").status() == 404
+    expect test_db.rows("select id from ruling").is_empty()
+  })
+}
+
+test "when a volunteer withdraws a mention as it's ruled on, one of the two succeeds" {
+  with_server(() => {
+    (rhys, vera) = (researcher(), volunteer())
+    buried = mention(vera, entry(vera, "burial", "1880-02-02"), 62)
+    statuses = simulate(only: [], () => tasks.map_index(2, i => {
+      if i == 0 { rule(rhys, buried, 57, 62) } else { vera.delete("/mentions/{buried}") }
+    })).map(reply => reply.status())
+
+    expect (statuses[0], statuses[1]) is (201, 403) | (404, 204)
   })
 }
