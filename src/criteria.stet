@@ -2,7 +2,7 @@
 // by.
 import time { Date }
 import ./grouping { could_be_one_person }
-import ./sightings { BirthRange, Sighting }
+import ./sightings { BirthRange, Sighting, Years }
 
 pub data Criteria {
   census_ids: List<Int>,  // those that the person is already in
@@ -56,4 +56,24 @@ pub fn Criteria.new(known: [Sighting]) -> Criteria {
     last_seen: known.max_by(seen => seen.date)?.date,
     births,
   }
+}
+
+// Returns the same bounds, with so many more birth years at each end.
+pub fn Criteria.widened(self, years: Years) -> Criteria {
+  Criteria {
+    ..self,
+    births: BirthRange {
+      earliest: @births.earliest.map(year => year - years),
+      latest: @births.latest.map(year => year + years),
+    },
+  }
+}
+
+// The search for near misses takes what only the wider bounds admit. That's every mention that's so
+// many years out or fewer, and no other, and none of them could be suggested.
+pub proof fn wider_bounds_find_the_near_misses(known: [Sighting], other: Sighting, years: Years) {
+  require could_be_one_person(known)
+  claim (Criteria(known).widened(years).admits(other) and not Criteria(known).admits(other))
+    == (grouping.years_out(known, other) is some(distance) and distance <= years)
+  claim if grouping.years_out(known, other) is not none { not could_be_one_person(known + [other]) }
 }

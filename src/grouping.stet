@@ -31,6 +31,11 @@ pub spec fn could_be_one_person(group: [Sighting]) -> Bool {
   is_once_in_each_census(group) and is_never_after_burial(group) and has_a_birth_year(group)
 }
 
+pub spec fn is_kept_out_by_age_alone(known: [Sighting], other: Sighting) -> Bool {
+  group = known + [other]
+  is_once_in_each_census(group) and is_never_after_burial(group) and not has_a_birth_year(group)
+}
+
 pub spec fn cannot_be_one_person(a: Sighting, b: Sighting) -> Bool {
   not could_be_one_person([a, b])
 }
@@ -258,4 +263,40 @@ pub proof fn weighing_excuses_only_ages(a: Sighting, b: Sighting, weighed: [Sigh
 pub proof fn any_part_fits(group: [Sighting], at: Size) {
   require could_be_one_person(group), at < group.size
   claim could_be_one_person(group[..at] + group[at + 1..])
+}
+
+// ## Near misses
+
+// Returns how far `other` is from a person's birth range, or none if it fits them or has a clash
+// that isn't about age.
+pub fn years_out(known: [Sighting], other: Sighting) -> Int? {
+  claim if could_be_one_person(known) {
+    (result is not none) == is_kept_out_by_age_alone(known, other)
+  }
+
+  // It's the distance between the nearest years of the two ranges.
+  claim if could_be_one_person(known) and result is some(distance) {
+    person = sightings.birth_range(known)
+    is_least = every theirs: Int, its: Int {
+      if person.includes(theirs) and other.allows(its) { (theirs - its).abs() >= distance }
+    }
+
+    is_reached = any theirs: Int {
+      person.includes(theirs)
+        and (other.allows(theirs - distance) or other.allows(theirs + distance))
+    }
+
+    distance >= 1 and is_least and is_reached
+  }
+
+  if known.any(
+    seen => reason_against(seen, other) is some(reason) and reason is not :no_common_birth_year
+  ) {
+    return none
+  }
+
+  // Where two ranges don't meet, their overlap runs backward, across the gap between them.
+  common = sightings.birth_range(known).overlap(other.births())
+  distance = (try common.earliest) - (try common.latest)
+  if distance > 0 { distance } else { none }
 }

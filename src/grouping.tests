@@ -50,3 +50,13 @@ test "a refusal has each pair that clashes, and no bystander" {
       Clash { reason: :alive_after_burial, first: 2, second: 3 },
     ]
 }
+
+test "a mention is years out only if nothing but its age clashes" {
+  known = [seen(:census(1), "1851-03-30", aged(30)), seen(:burial, "1880-02-02")]
+  expect years_out(known, seen(:census(2), "1861-04-07", aged(45))) == 4
+  expect years_out(known, seen(:census(2), "1861-04-07", aged(38))) == 1
+  expect years_out(known, seen(:census(2), "1861-04-07", aged(39))) is none
+  expect years_out(known, seen(:census(1), "1851-03-30", aged(32))) is none
+  expect years_out(known, seen(:census(3), "1881-04-03", aged(58))) is none
+  expect years_out([], known[0]) is none
+}

@@ -13,12 +13,14 @@ import ./access { Individuals, Researcher }
 import ./attachments
 import ./fields { Name, Paging }
 import ./mentions { Mention }
+import ./near_misses { Reach }
 import ./sightings { BirthRange }
 import ./suggestions
 
 pub fn add_routes(edit router: http.Router<Text>) {
   router.read("GET /individuals", list_individuals)
   router.query("GET /individuals/:id", show_individual)
+  router.query("GET /individuals/:id/near_misses", list_near_misses)
   router.change("POST /individuals", add_individual)
   router.change("PUT /individuals/:id/mentions/:mention_id", attach_mention)
   router.change("DELETE /individuals/:id/mentions/:mention_id", detach_mention)
@@ -114,6 +116,26 @@ fn show_individual(
     suggestions: suggestions.for_person(edit tx, stored.name_key, evidence, paging.page()),
   }
 
+  http.json(200, json.encode(page))
+}
+
+data Nearness is http.Query { within: Reach = 5 }
+
+fn list_near_misses(
+  _: SignedIn<Text>,
+  edit tx: Tx,
+  request: http.Request,
+  id: Int,
+  nearness: Nearness,
+  paging: Paging,
+) -> http.Response {
+  stored = find_stored(edit tx, id)
+  if stored.merged_into is some(survivor) {
+    return http.redirect_with_query("/individuals/{survivor}/near_misses", request, 308)
+  }
+
+  evidence = attachments.evidence_for(edit tx, id)
+  page = near_misses.for_person(edit tx, stored.name_key, evidence, nearness.within, paging.page())
   http.json(200, json.encode(page))
 }
 

@@ -384,6 +384,11 @@ fn set_up(name: Str) -> Customer {
   next = vera.get("/individuals/{hannah}?limit=1").text_at("suggestions.next")
   _ = vera.get("/individuals/{hannah}?after={next}")
 
+  // The test needs some near misses to read.
+  aged = [30, 33, 34].map(age => mention(vera, burial, age, name))
+  near = "/individuals/{individual(rhys, aged[..1])}/near_misses"
+  _ = vera.get("{near}?within=9&after={vera.get("{near}?limit=1").text_at("next")}")
+
   // Its title is free again, so the test can copy the request that added it.
   mistake = scenes.entry_body("baptism", "{name}'s mistake", "1820-09-10")
   _ = vera.delete("/documents/{created(vera.post("/documents", mistake))}")

@@ -161,3 +161,25 @@ pub fn suggested(by: TestClient, individual_id: Int, limit: Int = 100) -> List<I
     expect shown.items.size == limit
   }
 }
+
+data Missed { id: Int, years_out: Int }
+data NearMisses is Json { items: List<Missed>, next: Text? = none }
+
+// Returns the id of each of a person's near misses, and how many years out it is. It reads them
+// `limit` at a time.
+pub fn missed(
+  by: TestClient,
+  individual_id: Int,
+  reach: Int? = none,
+  limit: Int = 100,
+) -> List<(Int, Int)> {
+  query = if reach is some(years) { "within={years}&limit={limit}" } else { "limit={limit}" }
+  var found = List<(Int, Int)>(), after = ""
+  loop {
+    reply = by.get("/individuals/{individual_id}/near_misses?{query}&after={after}")
+    shown = json.decode<NearMisses>(reply.body)
+    found += shown.items.map(item => (item.id, item.years_out))
+    after = shown.next else return found
+    expect shown.items.size == limit
+  }
+}

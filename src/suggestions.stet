@@ -21,12 +21,17 @@ pub fn for_person(
   if evidence.size >= attachments.max_mentions { return Page { items: [], next: none } }
 
   known = evidence.map(mention => mention.sighting())
-  name_keys = evidence.map(mention => copy mention.name_key) + [copy name_key]
+  name_keys = known_names(name_key, evidence)
   found = tx.page<Candidate>(candidates(Criteria(known), name_keys), "rank, mention_id", wanted)
   Page {
     items: found.items.map(candidate => confirmed(known, candidate.mention)),
     next: found.next,
   }
+}
+
+// Returns the key of a person's name, and of the name in each of their mentions.
+pub fn known_names(name_key: Str, evidence: [Mention]) -> List<Text> {
+  evidence.map(mention => copy mention.name_key) + [copy name_key]
 }
 
 fn confirmed(known: [Sighting], mention: Mention) -> mentions.View {
@@ -35,8 +40,16 @@ fn confirmed(known: [Sighting], mention: Mention) -> mentions.View {
   mention.view()
 }
 
-// The conditions are those of `Criteria.admits`, one for one.
 fn candidates(wanted: Criteria, name_keys: [Text]) -> sql.Rows<Candidate> {
+  """
+    select *,
+      case when name_key = any({name_keys}) then 0 else 2 end + (age is null)::int as rank
+    from {admitted_by(wanted)} m
+    """
+}
+
+// The conditions are those of `Criteria.admits`, one for one.
+pub fn admitted_by(wanted: Criteria) -> sql.Rows<mentions.WithBirths> {
   var rows = mentions.with_births(mentions.unattached())
   rows = rows.where("census_id is null or census_id <> all({wanted.census_ids})")
   if wanted.buried_on is some(buried_on) { rows = rows.where("date <= {buried_on}") }
@@ -46,10 +59,5 @@ fn candidates(wanted: Criteria, name_keys: [Text]) -> sql.Rows<Candidate> {
 
   if wanted.births.earliest is some(earliest) { rows = rows.where("latest_birth >= {earliest}") }
   if wanted.births.latest is some(latest) { rows = rows.where("earliest_birth <= {latest}") }
-
-  """
-    select *,
-      case when name_key = any({name_keys}) then 0 else 2 end + (age is null)::int as rank
-    from {rows} m
-    """
+  rows
 }
