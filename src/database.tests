@@ -83,6 +83,77 @@ test "the database's rules agree with the plain ones" {
   })
 }
 
+test "the database's rule about birth years agrees with the plain one on weighed ages" {
+  set_time_limit(5m)
+  settings = plain.Settings { margin: each(0, 2), rounded_down: each(false, true) }
+  with_server(() => {
+    (rhys, yardsticks, weighed) =
+      (researcher(), plain.yardsticks(), plain.weighed_entries(settings))
+    plain.transcribe_all(rhys, yardsticks + weighed)
+    ann = individual(rhys, [])
+    for at, seen in weighed {
+      // It's enough to try the ages on each side of where they begin or cease to fit.
+      fits = yardsticks.map(other => plain.is_possible([seen, other]))
+      for age in 1..fits.size {
+        if fits[age - 1] == fits[age] { continue }
+        for tried in [age - 1, age] {
+          pair = attaching(tried + 1, ann) + attaching(yardsticks.size + at + 1, ann)
+          expect if fits[tried] {
+            objection(["delete from attachment"] + pair) is none
+          } else {
+            breaks("has_a_birth_year", ["delete from attachment"] + pair)
+          }
+        }
+      }
+    }
+  })
+}
+
+fn adding_entry(mention_id: Int, youngest: Int?, oldest: Int?) -> List<sql.Statement> {
+  [
+    """
+      insert into ruling (mention_id, youngest, oldest, reason, ruled_by, ruled_at)
+      values ({mention_id}, {youngest}, {oldest}, 'A slip', 1, now())
+      """,
+  ]
+}
+
+test "the database refuses settings, a ruling or a lift that would leave someone no birth year" {
+  with_server(() => {
+    rhys = researcher()
+    census_id = census(rhys, "1841-06-06")
+    counted = mention(rhys, page(rhys, census_id), 20)
+    buried = mention(rhys, entry(rhys, "burial", "1880-02-02"), 70)
+    expect scenes.set_ages(rhys, census_id, 0, true).status() == 200
+    expect scenes.rule(rhys, buried, 62, 62).status() == 201
+    _ = individual(rhys, [counted, buried])
+
+    deciding: sql.Statement = "update latest_ruling set ruling_id = (select max(id) from ruling)"
+    expect breaks("has_a_birth_year", ["update census set rounded_down = false"])
+    expect breaks("has_a_birth_year", adding_entry(buried, 65, 65) + [deciding])
+    expect breaks("has_a_birth_year", adding_entry(buried, none, none) + [deciding])
+    expect objection(adding_entry(buried, 64, 64) + [deciding]) is none
+  })
+}
+
+test "the database keeps each entry as it was, and lets only the latest decide" {
+  with_server(() => {
+    rhys = researcher()
+    buried = mention(rhys, entry(rhys, "burial", "1880-02-02"), 62)
+    for youngest in [57, 60] {
+      expect scenes.rule(rhys, buried, youngest, 62).status() == 201
+    }
+
+    expect breaks("ruling_is_final", ["update ruling set reason = 'Another' where id = 1"])
+    expect breaks("ruling_stays_with_its_mention", ["delete from ruling where id = 1"])
+    expect breaks("latest_ruling_decides", ["update latest_ruling set ruling_id = 1"])
+    expect breaks("latest_ruling_decides", ["delete from latest_ruling"])
+    expect breaks("latest_ruling_decides", adding_entry(buried, 1, 2))
+    expect breaks("ruling_has_both_ages", adding_entry(buried, 1, none))
+    expect breaks("ruling_is_in_order", adding_entry(buried, 2, 1))
+  })
+}
+
 test "the database lets a mention move only to the survivor of a merge, and never get lost in one" {
   with_server(() => {
     rhys = researcher()
@@ -124,5 +195,8 @@ test "the database refuses to change a transcription" {
     expect breaks("mention_is_final", ["update mention set age = 41"])
     expect breaks("document_is_final", ["update document set date = '1861-05-01'"])
     expect breaks("census_is_final", ["update census set name = 'Another'"])
+    expect breaks("census_is_final", ["update census set name_key = 'another'"])
+    expect breaks("census_is_final", ["update census set date = '1851-03-31', margin = 1"])
+    expect breaks("census_is_final", ["update census set id = 9"])
   })
 }

@@ -184,6 +184,18 @@ fn Model.expect_page(self, by: TestClient, person: Int) {
 
 const entry_count = 10
 
+type SmallAge = Int where 0 <= it <= 5
+type SmallMargin = Int where 0 <= it <= 3
+data Drawn { source: plain.Source, age: (SmallAge, SmallMargin)?, name: plain.Name }
+
+fn Drawn.entry(self) -> Entry {
+  Entry {
+    source: @source,
+    age: @age.map(((years, margin)) => plain.Stated { years, margin }),
+    name: @name,
+  }
+}
+
 // An action picks one of the people so far, going round again if there are too few.
 type Pick = Int where 0 <= it < 6
 type Position = Int where 0 <= it < entry_count
@@ -252,14 +264,14 @@ fn Model.new(by: TestClient, entries: [Entry], firsts: [Position; 3]) -> Model {
 }
 
 test "the server agrees with a plain model" (
-  entries: [Entry; entry_count],
+  entries: [Drawn; entry_count],
   firsts: [Position; 3],
   actions: [Action; 18],
 ) {
   set_time_limit(5m)
   with_server(() => {
     rhys = researcher()
-    var model = Model(rhys, entries, firsts)
+    var model = Model(rhys, entries.map(drawn => drawn.entry()), firsts)
     model.run(rhys, actions)
   })
 }
@@ -307,14 +319,14 @@ const orders_of_three: [[Int; 3]] = [
 ]
 
 test "requests that race end as they would have one at a time" (
-  entries: [Entry; 5],
+  entries: [Drawn; 5],
   firsts: [Contested; 3],
   rounds: [[Racing; 3]; 4],
 ) {
   set_time_limit(5m)
   with_server(() => {
     rhys = researcher()
-    var model = Model(rhys, entries, [firsts[0], firsts[1], firsts[2]])
+    var model = Model(rhys, entries.map(drawn => drawn.entry()), [firsts[0], firsts[1], firsts[2]])
     for round in rounds {
       actions = round.map(racing => racing.action())
       before = copy model

@@ -1,7 +1,7 @@
 // The rules again, plainly and from the spec's words, for a few documents. It shares no code with
 // the server, so that tests can compare the two.
 import json { Json }
-import server/scenarios { TestClient }
+import server/scenarios { Reply, TestClient }
 import ./scenes { census_body, created, entry_body, page_body }
 
 // They're close together, so that mentions often clash and often only just fit. The two pages are
@@ -22,9 +22,14 @@ pub table Source  | kind: Str | census: Str | year: Int | day: Str {
 
 pub fn Source.date(self) -> Text { "{@year}-{@day}" }
 
-pub type SmallAge = Int where 0 <= it <= 5
-pub type SmallMargin = Int where 0 <= it <= 3
-pub data Stated { years: SmallAge, margin: SmallMargin }
+// In the order that they're added, so their ids are from 1 up.
+pub const censuses: [Str] = ["East 1851", "West 1851", "East 1852"]
+
+pub data Stated { years: Int, margin: Int }
+pub data Settings is Json { margin: Int, rounded_down: Bool }
+pub data Ruled is Json { youngest: Int, oldest: Int }
+
+pub const as_written = Settings { margin: 0, rounded_down: false }
 
 pub table Name | text: Str {
   ann          | "Ann Quill"
@@ -32,12 +37,21 @@ pub table Name | text: Str {
   john         | "John Quill"
 }
 
-pub data Entry { source: Source, age: Stated?, name: Name = :ann }
+pub data Entry {
+  source: Source,
+  age: Stated?,
+  name: Name = :ann,
+  settings: Settings = as_written,
+  ruled: Ruled? = none,
+}
 
 fn Entry.allows(self, born: Int) -> Bool {
   [@source.year - born, @source.year - born - 1].any(age => {
+    if @ruled is some(ruled) { return ruled.youngest <= age <= ruled.oldest }
     stated = @age else return 0 <= age <= 125
-    age >= 0 and (age - stated.years).abs() <= stated.margin
+    is_rounded = @settings.rounded_down and stated.years >= 15 and stated.years % 5 == 0
+    meant = List.filled_by(if is_rounded { 5 } else { 1 }, more => stated.years + more)
+    age >= 0 and meant.any(years => (age - years).abs() <= max(stated.margin, @settings.margin))
   })
 }
 
@@ -59,8 +73,8 @@ pub fn birth_range(group: [Entry]) -> Range {
 // Returns the name of each rule that one person with these mentions would break.
 pub fn broken_rules(group: [Entry]) -> List<Text> {
   var broken = List<Text>()
-  censuses = group.filter(seen => seen.source.kind == "census").map(seen => seen.source.census)
-  if Set.of(censuses).size < censuses.size { broken.push("same_census") }
+  counted_in = group.filter(seen => seen.source.kind == "census").map(seen => seen.source.census)
+  if Set.of(counted_in).size < counted_in.size { broken.push("same_census") }
   for burial in group.filter(seen => seen.source.kind == "burial") {
     for later in group.filter(seen => seen.source.date() > burial.source.date()) {
       broken.push(if later.source.kind == "burial" { "buried_twice" } else { "alive_after_burial" })
@@ -88,6 +102,20 @@ pub fn every_entry() -> List<Entry> {
   entries
 }
 
+// Ages in one census on each side of the rule for rounding, and rulings that go against what's
+// stated.
+pub fn weighed_entries(settings: Settings) -> List<Entry> {
+  stated = [10, 15, 16, 20].flat_map(years => [0, 3].map(margin => some(Stated { years, margin })))
+  unruled = (stated + [none]).map(age => Entry { source: :first_page, age, settings })
+  unruled
+    + unruled.last_items(2).map(seen => Entry { ..seen, ruled: Ruled { youngest: 3, oldest: 5 } })
+}
+
+// A baptism at each age that could be near one of `weighed_entries`.
+pub fn yardsticks() -> List<Entry> {
+  List.filled_by(30, years => Entry { source: :late_baptism, age: Stated { years, margin: 0 } })
+}
+
 // Returns the ids of the `free` entries that should be suggested for an Ann Quill, best first.
 pub fn suggestions(evidence: [Entry], entries: [Entry], free: [Int]) -> List<Int> {
   names = evidence.map(seen => seen.name) + [Name.ann]
@@ -95,6 +123,32 @@ pub fn suggestions(evidence: [Entry], entries: [Entry], free: [Int]) -> List<Int
     .filter(at => is_possible(evidence + [entries[at]]))
     .sorted_by(at => (not names.has(entries[at].name), entries[at].age is none, at))
     .map(at => at + 1)
+}
+
+// Returns the id of each of the `free` entries that's a near miss for an Ann Quill, best first, and
+// how many years out it is.
+pub fn near_misses(
+  evidence: [Entry],
+  entries: [Entry],
+  free: [Int],
+  reach: Int,
+) -> List<(Int, Int)> {
+  (names, theirs) = (evidence.map(seen => seen.name) + [Name.ann], birth_years(evidence))
+  free
+    .filter(at => broken_rules(evidence + [entries[at]]) == ["no_common_birth_year"])
+    .map(at => {
+      distances =
+        birth_years([entries[at]]).flat_map(year => theirs.map(other => (year - other).abs()))
+      (at, distances.min() else panic("each allows some year"))
+    })
+    .filter(((_, years_out)) => years_out <= reach)
+    .sorted_by(((at, years_out)) => (not names.has(entries[at].name), years_out, at))
+    .map(((at, years_out)) => (at + 1, years_out))
+}
+
+pub fn Settings.send(self, by: TestClient, census: Str) -> Reply {
+  census_id = (censuses.find(census) else panic("there's no such census")) + 1
+  scenes.set_ages(by, census_id, @margin, @rounded_down)
 }
 
 // Adds every source, with its name as its title, and then the entries. They get the ids from 1 up.
@@ -123,5 +177,12 @@ pub fn transcribe_all(by: TestClient, entries: [Entry]) {
 
     path = "/documents/{document_ids[Int(seen.source)]}/mentions"
     expect created(by.post(path, body.finish())) == at + 1
+    if seen.settings != as_written {
+      expect seen.settings.send(by, seen.source.census).status() == 200
+    }
+
+    if seen.ruled is some(ruled) {
+      _ = created(scenes.rule(by, at + 1, ruled.youngest, ruled.oldest))
+    }
   }
 }

@@ -2,8 +2,8 @@ import keys
 import server/scenarios
 import ./plain
 import ./scenes {
-  attach, census, detach, entry, ids, individual, mention, page, researcher, suggested, test_keys,
-  with_server,
+  attach, census, detach, entry, ids, individual, mention, missed, page, researcher, suggested,
+  test_keys, with_server,
 }
 
 with scenarios
@@ -60,23 +60,33 @@ test "nobody is offered a mention from when they'd be over 125, unless it gives 
   })
 }
 
-// Each bound of the search comes from one mention, so pairs reach both sides of them all.
-test "the search agrees with the plain rules on every pair of mentions" {
-  set_time_limit(5m)
-  with_server(() => {
-    (rhys, entries) = (researcher(), plain.every_entry())
-    plain.transcribe_all(rhys, entries)
-    (ann, all) = (individual(rhys, []), List.filled_by(entries.size, at => at))
+// Each bound of a search comes from one mention, so pairs reach both sides of them all.
+fn try_every_pair(entries: [plain.Entry]) {
+  rhys = researcher()
+  plain.transcribe_all(rhys, entries)
+  (ann, all) = (individual(rhys, []), List.filled_by(entries.size, at => at))
 
-    // That's more than the largest page.
-    expect entries.size > 100 and suggested(rhys, ann) == plain.suggestions([], entries, all)
-    for held in all {
-      expect attach(rhys, ann, held + 1).status() == 200
-      expect suggested(rhys, ann)
-        == plain.suggestions([entries[held]], entries, all.filter(at => at != held))
-      expect detach(rhys, ann, held + 1).status() == 200
-    }
-  })
+  expect suggested(rhys, ann) == plain.suggestions([], entries, all)
+  for held in all {
+    expect attach(rhys, ann, held + 1).status() == 200
+    free = all.filter(at => at != held)
+    expect suggested(rhys, ann) == plain.suggestions([entries[held]], entries, free)
+    expect missed(rhys, ann, 2) == plain.near_misses([entries[held]], entries, free, 2)
+    expect detach(rhys, ann, held + 1).status() == 200
+  }
+}
+
+test "the searches agree with the plain rules on every pair of mentions" {
+  set_time_limit(5m)
+  entries = plain.every_entry()
+  expect entries.size > 100  // That's more than the largest page.
+  with_server(() => try_every_pair(entries))
+}
+
+test "the searches agree with the plain rules on weighed ages" {
+  set_time_limit(5m)
+  settings = plain.Settings { margin: each(0, 2), rounded_down: each(false, true) }
+  with_server(() => try_every_pair(plain.weighed_entries(settings) + plain.yardsticks()))
 }
 
 test "suggestions with one of the person's names come first, and then those with an age" {
