@@ -5,24 +5,27 @@ import server/access_test { Customer }
 import server/request_search
 import server/scenarios { Reply, TestClient, kill, start }
 import server/test_db
-import ./plain { Entry, is_possible, transcribe_all }
+import ./plain { Entry, Ruled, Settings, is_possible, transcribe_all }
 import ./scenes {
-  attach, census, created, detach, entry, ids, individual, is_conflict, mention, merge, page,
-  propose, researcher, suggested, test_keys, volunteer, with_server,
+  missed, attach, census, created, detach, entry, ids, individual, is_conflict, mention, merge,
+  page, propose, researcher, suggested, test_keys, volunteer, with_server,
 }
 
 with scenarios
 with Keys, keys.KeyChecks = test_keys()
 
-// ## A model of who has which mention
+// ## A model of who has which mention, and how its age is weighed
 
 // Mentions are numbered from 0 here, and from 1 by the server. People go by the server's ids.
 type Model {
+  generation: Generation,
   entries: List<Entry>,
   owners: List<Int?>,
   withdrawn: Set<Int> = Set(),
   people: List<Int> = [],
   merged: Map<Int, Int> = Map(),  // to whoever absorbed them
+  settings: List<Settings> = plain.censuses.map(_ => plain.as_written),
+  rulings: List<(Int, Ruled?)> = [],  // each mention that was ruled on or lifted, oldest first
 }
 
 fn Model.held_by(self, owner: Int?) -> List<Int> {
@@ -37,13 +40,22 @@ fn Model.suggestions(self, person: Int) -> List<Int> {
   plain.suggestions(@evidence(person), @entries, @held_by(none))
 }
 
-// A contradiction holds all of the mentions that would have been one person's.
-type Answer = status(Int) | conflict(Text) | contradiction(List<Int>)
+fn Model.near_misses(self, person: Int) -> List<(Int, Int)> {
+  plain.near_misses(@evidence(person), @entries, @held_by(none), 5)
+}
+
+// A contradiction holds all of the mentions that would have been one person's, and every entry as
+// it would have been.
+type Answer =
+  | status(Int)
+  | conflict(Text)
+  | contradiction(List<Int>, List<Entry>)
+  | would_contradict(List<Int>)
 
 // Each of these returns the answer that the server should give.
 fn Model.give(edit self, person: Int, joining: [Int]) -> Answer {
   group = @held_by(person) + joining
-  if not is_possible(group.map(at => @entries[at])) { return :contradiction(group) }
+  if not is_possible(group.map(at => @entries[at])) { return :contradiction(group, @entries) }
   for at in joining { @owners[at] = person }
   :status(200)
 }
@@ -90,6 +102,34 @@ fn Model.withdraw(edit self, at: Int) -> Answer {
   :status(204)
 }
 
+// It's a lift if `ruled` is none.
+fn Model.rule(edit self, at: Int, ruled: Ruled?) -> Answer {
+  if @withdrawn.has(at) { return :status(404) }
+  if ruled is none and @entries[at].ruled is none { return :conflict("no_ruling") }
+  var after = copy self
+  after.entries[at].ruled = ruled
+  if @owners[at] is some(owner) and not is_possible(after.evidence(owner)) {
+    return :contradiction(@held_by(owner), after.entries)
+  }
+
+  @entries = after.entries
+  @rulings.push((at, ruled))
+  :status(201)
+}
+
+fn Model.weigh(edit self, pick: Int, settings: Settings) -> Answer {
+  var after = copy self
+  for edit seen in after.entries {
+    if seen.source.census == plain.censuses[pick] { seen.settings = settings }
+  }
+
+  stranded = @people.filter(person => not is_possible(after.evidence(person)))
+  if not stranded.is_empty() { return :would_contradict(stranded.sorted()) }
+  @entries = after.entries
+  @settings[pick] = settings
+  :status(200)
+}
+
 fn Model.last_survivor(self, person: Int) -> Int {
   @last_survivor(@merged.get(person) else return person)
 }
@@ -130,10 +170,11 @@ fn Model.expect_answer(self, answer: Answer, reply: Reply) {
   match answer {
     :status(status) => expect reply.status() == status
     :conflict(code) => expect is_conflict(reply, code)
-    :contradiction(group) => {
+    :contradiction(group, entries) => {
       expect is_conflict(reply, "contradiction")
-      @expect_clashes(group, json.decode<Refusal>(reply.body))
+      Model { ..self, entries }.expect_clashes(group, json.decode<Refusal>(reply.body))
     }
+    :would_contradict(_) => expect answer.is_given_by(reply)
   }
 }
 
@@ -144,6 +185,7 @@ data ShownMention is Json {
   age_margin: Int,
   individual_id: Int?,
   birth_range: plain.Range,
+  ruling: Ruled?,
   document: ShownDocument,
 }
 
@@ -158,6 +200,7 @@ fn Model.mention(self, at: Int) -> ShownMention {
     age_margin: seen.age?.margin else 0,
     individual_id: @owners[at],
     birth_range: side.birth_range,
+    ruling: seen.ruled,
     document: side.document,
   }
 }
@@ -178,6 +221,23 @@ fn Model.expect_page(self, by: TestClient, person: Int) {
   }
 
   expect ids(shown, "suggestions.items") == @suggestions(person)
+  expect missed(by, person) == @near_misses(person)
+}
+
+data ShownCensus { ages: Settings }
+data ShownCensuses is Json { items: List<ShownCensus> }
+
+fn shown_settings(by: TestClient) -> List<Settings> {
+  json.decode<ShownCensuses>(by.get("/censuses").body).items.map(shown => shown.ages)
+}
+
+data ShownEntry { youngest: Int?, oldest: Int? }
+data ShownEntries is Json { items: List<ShownEntry> }
+
+fn Model.expect_rulings(self, by: TestClient, at: Int) {
+  made = @rulings.filter(((ruled_on, _)) => ruled_on == at)
+  expect json.decode<ShownEntries>(by.get("/mentions/{at + 1}/rulings").body).items
+    == made.map(((_, ruled)) => ShownEntry { youngest: ruled?.youngest, oldest: ruled?.oldest })
 }
 
 // ## The server against the model
@@ -188,13 +248,26 @@ type SmallAge = Int where 0 <= it <= 5
 type SmallMargin = Int where 0 <= it <= 3
 data Drawn { source: plain.Source, age: (SmallAge, SmallMargin)?, name: plain.Name }
 
-fn Drawn.entry(self) -> Entry {
-  Entry {
-    source: @source,
-    age: @age.map(((years, margin)) => plain.Stated { years, margin }),
-    name: @name,
-  }
+// What's added to each age that's drawn. Only a teenager's may have been rounded down.
+table Generation | years: Int {
+  infants        | 0
+  teenagers      | 14
 }
+
+fn Drawn.entry(self, generation: Generation) -> Entry {
+  age = @age.map(((years, margin)) => plain.Stated { years: generation.years + years, margin })
+  Entry { source: @source, age, name: @name }
+}
+
+// A ruling's youngest age, and how many more years it allows.
+data Span { youngest: SmallAge, more: SmallMargin }
+
+fn Span.ruled(self, generation: Generation) -> Ruled {
+  youngest = generation.years + @youngest
+  Ruled { youngest, oldest: youngest + @more }
+}
+
+type CensusPick = Int where 0 <= it < 3
 
 // An action picks one of the people so far, going round again if there are too few.
 type Pick = Int where 0 <= it < 6
@@ -207,6 +280,9 @@ type Action =
   | detach(Pick, Position)
   | merge(Pick, Pick)
   | withdraw(Position)
+  | rule(Position, Span)
+  | lift(Position)
+  | weigh(CensusPick, SmallMargin, Bool)
   | crash
 
 fn Model.person(self, pick: Pick) -> Int { @people[pick % @people.size] }
@@ -218,6 +294,12 @@ fn Model.send(self, by: TestClient, action: Action) -> Reply {
     :detach(pick, at) => detach(by, @person(pick), at + 1)
     :merge(a, b) => merge(by, @person(a), @person(b))
     :withdraw(at) => by.delete("/mentions/{at + 1}")
+    :rule(at, span) => {
+      ruled = span.ruled(@generation)
+      scenes.rule(by, at + 1, ruled.youngest, ruled.oldest)
+    }
+    :lift(at) => scenes.lift(by, at + 1)
+    :weigh(pick, margin, rounded_down) => scenes.set_ages(by, pick + 1, margin, rounded_down)
     :crash => {
       kill()
       start([])
@@ -237,6 +319,9 @@ fn Model.apply(edit self, action: Action, reply: Reply) -> Answer {
     :detach(pick, at) => @detach(@person(pick), at)
     :merge(a, b) => @merge(@person(a), @person(b))
     :withdraw(at) => @withdraw(at)
+    :rule(at, span) => @rule(at, span.ruled(@generation))
+    :lift(at) => @rule(at, none)
+    :weigh(pick, margin, rounded_down) => @weigh(pick, Settings { margin, rounded_down })
     :crash => :status(200)
   }
 }
@@ -251,27 +336,40 @@ fn Model.run(edit self, by: TestClient, actions: [Action]) {
 
   for person in @people.filter(id => not @merged.has(id)) {
     expect suggested(by, person, limit: 2) == @suggestions(person)
+    expect missed(by, person, limit: 1) == @near_misses(person)
+  }
+
+  expect shown_settings(by) == @settings
+  for at in 0..@entries.size {
+    if not @withdrawn.has(at) { @expect_rulings(by, at) }
   }
 }
 
 // Starts a study with three people, who are each offered one mention.
-fn Model.new(by: TestClient, entries: [Entry], firsts: [Position; 3]) -> Model {
+fn Model.new(
+  by: TestClient,
+  generation: Generation,
+  drawn: [Drawn],
+  firsts: [Position; 3],
+) -> Model {
+  entries = drawn.map(one => one.entry(generation))
   transcribe_all(by, entries)
   people = List.filled_by(3, _ => individual(by, []))
-  var model = Model { entries: copy entries, owners: entries.map(_ => none), people }
+  var model = Model { generation, entries: copy entries, owners: entries.map(_ => none), people }
   model.run(by, List.filled_by(3, pick => Action.attach(pick, firsts[pick])))
   model
 }
 
 test "the server agrees with a plain model" (
+  generation: Generation,
   entries: [Drawn; entry_count],
   firsts: [Position; 3],
-  actions: [Action; 18],
+  actions: [Action; 27],
 ) {
   set_time_limit(5m)
   with_server(() => {
     rhys = researcher()
-    var model = Model(rhys, entries.map(drawn => drawn.entry()), firsts)
+    var model = Model(rhys, generation, entries, firsts)
     model.run(rhys, actions)
   })
 }
@@ -282,7 +380,10 @@ fn Answer.is_given_by(self, reply: Reply) -> Bool {
   match self {
     :status(status) => reply.status() == status
     :conflict(code) => is_conflict(reply, code)
-    :contradiction(_) => is_conflict(reply, "contradiction")
+    :contradiction(_, _) => is_conflict(reply, "contradiction")
+    :would_contradict(people) => is_conflict(reply, "would_contradict")
+      and reply.int_at("individual_count") == people.size
+      and reply.json_at("individual_ids") == json.encode(people)
   }
 }
 
@@ -298,6 +399,9 @@ type Racing =
   | detach(Founder, Contested)
   | merge(Founder, Founder)
   | withdraw(Contested)
+  | rule(Contested, Span)
+  | lift(Contested)
+  | weigh(CensusPick, SmallMargin, Bool)
 
 fn Racing.action(self) -> Action {
   match self {
@@ -306,6 +410,9 @@ fn Racing.action(self) -> Action {
     :detach(pick, at) => :detach(pick, at)
     :merge(a, b) => :merge(a, b)
     :withdraw(at) => :withdraw(at)
+    :rule(at, span) => :rule(at, span)
+    :lift(at) => :lift(at)
+    :weigh(pick, margin, rounded_down) => :weigh(pick, margin, rounded_down)
   }
 }
 
@@ -318,35 +425,70 @@ const orders_of_three: [[Int; 3]] = [
   [2, 1, 0],
 ]
 
+// Sends each round at once, and expects some order of it to explain the replies and what's saved.
+fn Model.race(edit self, by: TestClient, rounds: [[Racing; 3]]) {
+  for round in rounds {
+    actions = round.map(racing => racing.action())
+    before = copy self
+    replies = tasks.map_index(3, i => before.send(by, actions[i]))
+    stored = json.decode<ShownMentions>(by.get("/mentions").body).items
+    settings = shown_settings(by)
+
+    explanations = orders_of_three.filter_map(order => {
+      var after = copy before
+      for i in order {
+        if not after.apply(actions[i], replies[i]).is_given_by(replies[i]) { return none }
+      }
+
+      if after.settings != settings { return none }
+      kept = List.filled_by(@entries.size, at => at).filter(at => not after.withdrawn.has(at))
+      if kept.map(at => after.mention(at)) == stored { some(after) } else { none }
+    })
+
+    expect not explanations.is_empty()
+    self = explanations[0]
+    for person in @people { @expect_page(by, person) }
+  }
+}
+
 test "requests that race end as they would have one at a time" (
+  generation: Generation,
   entries: [Drawn; 5],
   firsts: [Contested; 3],
-  rounds: [[Racing; 3]; 4],
+  rounds: [[Racing; 3]; 7],
 ) {
   set_time_limit(5m)
   with_server(() => {
     rhys = researcher()
-    var model = Model(rhys, entries.map(drawn => drawn.entry()), [firsts[0], firsts[1], firsts[2]])
-    for round in rounds {
-      actions = round.map(racing => racing.action())
-      before = copy model
-      replies = tasks.map_index(3, i => before.send(rhys, actions[i]))
-      stored = json.decode<ShownMentions>(rhys.get("/mentions").body).items
+    var model = Model(rhys, generation, entries, [firsts[0], firsts[1], firsts[2]])
+    model.race(rhys, rounds)
+  })
+}
 
-      explanations = orders_of_three.filter_map(order => {
-        var after = copy before
-        for i in order {
-          if not after.apply(actions[i], replies[i]).is_given_by(replies[i]) { return none }
-        }
-
-        kept = List.filled_by(entries.size, at => at).filter(at => not after.withdrawn.has(at))
-        if kept.map(at => after.mention(at)) == stored { some(after) } else { none }
-      })
-
-      expect not explanations.is_empty()
-      model = explanations[0]
-      for person in model.people { model.expect_page(rhys, person) }
-    }
+// Drawn mentions seldom come to rely on a weighed age, so these do from the start. The first three
+// are one person's, by rounding down and a ruling, and the other two fit them or nearly do.
+test "rulings, settings and groupings that race never leave anyone without a birth year" (
+  rounds: [[Racing; 3]; 5],
+) {
+  set_time_limit(5m)
+  with_server(() => {
+    rhys = researcher()
+    drawn = [
+      (plain.Source.first_page, 1),
+      (:early_baptism, 1),
+      (:late_burial, 1),
+      (:rival_census, 1),
+      (:next_census, 4),
+    ].map(((source, age)) => Drawn { source, age: (SmallAge(age), 0), name: :ann })
+    var model = Model(rhys, :teenagers, drawn, [0, 3, 4])
+    model.run(rhys, [
+      :weigh(0, 0, true),
+      :rule(2, Span { youngest: 5, more: 0 }),
+      :attach(0, 1),
+      :attach(0, 2),
+    ])
+    expect model.held_by(model.people[0]) == [0, 1, 2]
+    model.race(rhys, rounds)
   })
 }
 
