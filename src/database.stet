@@ -224,7 +224,7 @@ pub Migrations is db.Schema {
       "create_ruling",
       """
         create table ruling (
-          id bigserial unique,
+          id bigserial,
           mention_id bigint not null references mention on delete cascade,
           youngest integer,
           oldest integer,
@@ -269,7 +269,7 @@ pub Migrations is db.Schema {
         join document d on d.id = m.document_id
         left join census c on c.id = d.census_id
         left join latest_ruling l on l.mention_id = m.id
-        left join ruling r on r.id = l.ruling_id
+        left join ruling r on r.mention_id = m.id and r.id = l.ruling_id
         where a.individual_id = individual.id)
         """,
     ),

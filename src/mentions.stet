@@ -47,8 +47,10 @@ pub fn with_documents() -> sql.Rows<Mention> {
     from {access.mentions()} m
     join {access.documents()} d on d.id = m.document_id
     left join {access.censuses()} c on c.id = d.census_id
-    left join {access.latest_rulings()} l on l.mention_id = m.id
-    left join {access.rulings()} r on r.id = l.ruling_id
+    left join (
+      {access.latest_rulings()} l
+      join {access.rulings()} r on r.mention_id = l.mention_id and r.id = l.ruling_id
+    ) on l.mention_id = m.id
     left join {access.attachments()} a on a.mention_id = m.id
     """
 }

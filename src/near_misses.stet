@@ -54,5 +54,7 @@ fn candidates(fitting: Criteria, reach: Reach, name_keys: [Text]) -> sql.Rows<Ca
       greatest({births.earliest} - latest_birth, earliest_birth - {births.latest}, 0) as years_out
     from {suggestions.admitted_by(fitting.widened(reach))} m
     """
-  rows.where("years_out > 0")
+
+  // Postgres expects few rows to pass `> 0`, and would then look up each one's attachment.
+  rows.where("years_out <> 0")
 }

@@ -13,12 +13,13 @@ import urllib.request
 
 TOKEN = "the-admin-token-for-this-script"
 MENTIONS = 30_000
-ROWS = MENTIONS + MENTIONS // 3 + 2 * (MENTIONS // 5)  # in all of the tables that are counted
+RULED = MENTIONS // 11
+ROWS = MENTIONS + MENTIONS // 3 + 2 * (MENTIONS // 5) + 3 * RULED  # in all of the tables that are counted
 PAGE = 100
 FEW = 20 * PAGE
 
 # Four censuses have half of the documents. Each document has three mentions, and every fifth mention
-# is attached to an individual of its own.
+# is attached to an individual of its own. Every eleventh has two rulings, which widen its age a little.
 STUDY = f"""
     insert into census (name, name_key, date)
     select n, n, make_date(1831 + 10 * n, 4, 1) from generate_series(1, 4) n;
@@ -36,7 +37,13 @@ STUDY = f"""
     select 'Quill ' || n % 500, 'quill ' || n % 500 from generate_series(1, {MENTIONS // 5}) n;
 
     insert into attachment (mention_id, individual_id) select 5 * id, id from individual;
-    analyze census, document, mention, individual, attachment
+
+    insert into ruling (mention_id, youngest, oldest, reason, ruled_by, ruled_at)
+    select 11 * n, 11 * n % 81, 11 * n % 81 + more, 'A slip', 1, now()
+    from generate_series(1, {RULED}) n, generate_series(1, 2) more;
+
+    insert into latest_ruling select mention_id, max(id) from ruling group by mention_id;
+    analyze census, document, mention, individual, attachment, ruling, latest_ruling
 """
 
 # How many rows were read, and how many times an index was searched.
@@ -85,7 +92,7 @@ def reads_so_far():
         time.sleep(0.05)
     totals = sql("""
         select sum(seq_tup_read + idx_tup_fetch), sum(idx_scan) from pg_stat_user_tables
-        where relname in ('document', 'mention', 'individual', 'attachment')
+        where relname in ('document', 'mention', 'individual', 'attachment', 'ruling', 'latest_ruling')
     """)
     return Reads(*map(int, totals.split("|")))
 
@@ -129,6 +136,8 @@ def test_lists():
     for attached in ["", "true", "false"]:
         assert by_key("GET", f"/mentions?document_id=5000&attached={attached}")["items"]
 
+    assert len(by_key("GET", "/mentions/11000/rulings")["items"]) == 2
+
 
 def test_searches():
     for name in ["quill", "quill+495", "nobody"]:
@@ -139,6 +148,8 @@ def test_searches():
     # They were counted in a census, baptised and buried.
     for person in [3001, 3008, 3003]:
         assert len(search(f"/individuals/{person}")["suggestions"]["items"]) == PAGE
+        assert search(f"/individuals/{person}/near_misses?within=1")["items"]
+        assert len(search(f"/individuals/{person}/near_misses?within=20")["items"]) == PAGE
 
 
 def test_changes():
@@ -147,10 +158,19 @@ def test_changes():
     mention = by_key("POST", f"/documents/{document}/mentions", {"name": "Ann Quill"})["id"]
     ann = by_key("POST", "/individuals", {"name": "Ann Quill", "mention_ids": [mention]})["id"]
     by_key("POST", f"/individuals/{ann}/merge", {"absorb": 1})
+    by_key("POST", f"/mentions/{mention}/rulings", {"youngest": 0, "oldest": 200, "reason": "A slip"})
+    by_key("POST", f"/mentions/{mention}/rulings", {"lift": True, "reason": "A slip"})
     for method in ["DELETE", "PUT", "DELETE"]:
         by_key(method, f"/individuals/{ann}/mentions/{mention}")
     by_key("DELETE", f"/mentions/{mention}")
     by_key("DELETE", f"/documents/{document}")
+
+
+def test_settings():
+    """A census's settings have to be tried on each of its people, who are an eighth of them all."""
+    _, reads = measure("PUT", "/censuses/1/ages", {"margin": 1, "rounded_down": True})
+    if not 0 < reads.rows <= 4 * ROWS:
+        too_costly.append("PUT /censuses/1/ages")
 
 
 with server():  # It makes the tables.
@@ -160,4 +180,5 @@ too_costly = []
 test_lists()
 test_searches()
 test_changes()
+test_settings()
 assert not too_costly, too_costly

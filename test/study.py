@@ -7,6 +7,7 @@ import time
 import urllib.error
 import urllib.request
 from concurrent.futures import ThreadPoolExecutor
+from datetime import datetime
 
 TOKEN = "the-admin-token-for-this-script"
 PORTS = [int(os.environ["PORT"]), int(os.environ["PORT"]) + 1]
@@ -49,14 +50,20 @@ def census_page(name, title):
     return add("/documents", kind="census", census_id=census, title=title, place=title)
 
 
+def at_once(*requests):
+    """Sends each (method, path, body) through the two copies in turn, and returns their statuses."""
+    with ThreadPoolExecutor(len(requests)) as pool:
+        calls = [pool.submit(call, *request, copy=at % 2) for at, request in enumerate(requests)]
+    return [made.result()[0] for made in calls]
+
+
+def attaching(person, mention):
+    return "PUT", f"/individuals/{person}/mentions/{mention}", None
+
+
 def race(pairs):
     """Attaches each (individual, mention) at once, through both copies. Exactly one may succeed."""
-    with ThreadPoolExecutor(len(pairs)) as pool:
-        calls = [
-            pool.submit(call, "PUT", f"/individuals/{person}/mentions/{mention}", copy=at % 2)
-            for at, (person, mention) in enumerate(pairs)
-        ]
-    statuses = sorted(made.result()[0] for made in calls)
+    statuses = sorted(at_once(*(attaching(*pair) for pair in pairs)))
     assert statuses == [200] + [409] * (len(pairs) - 1), statuses
 
 
@@ -71,6 +78,34 @@ def test_races():
         assert held[0] == 1 and sum(held[1:]) == 1, held
 
 
+def test_weighing_races():
+    """Each mention fits only while its age is weighed, and that's undone as it's attached."""
+    baptism = add("/documents", kind="baptism", date="1830-05-01", title="Baptisms", place="Alderby")
+    for turn in range(20):
+        page = census_page(f"Rounded {turn}", f"Rounded {turn}")
+        ages = f"/censuses/{call('GET', f'/documents/{page}')[1]['census_id']}/ages"
+        baptised = add(f"/documents/{baptism}/mentions", name="Ann Quill", age=2)
+        ann = add("/individuals", name="Ann Quill", mention_ids=[baptised])
+
+        counted = add(f"/documents/{page}/mentions", name="Ann Quill", age=20)
+        assert call("PUT", ages, {"margin": 0, "rounded_down": True})[0] == 200
+        statuses = at_once(attaching(ann, counted), ("PUT", ages, {"margin": 0, "rounded_down": False}))
+        assert sorted(statuses) == [200, 409], statuses
+
+        again = add(f"/documents/{baptism}/mentions", name="Ann Quill", age=9)
+        rulings = f"/mentions/{again}/rulings"
+        add(rulings, youngest=2, oldest=9, reason="A slip")
+        statuses = at_once(attaching(ann, again), ("POST", rulings, {"lift": True, "reason": "A slip"}))
+        assert statuses in ([200, 409], [409, 201]), statuses
+
+        ruling = [("POST", rulings, {"youngest": 0, "oldest": 9 + more, "reason": "A slip"}) for more in range(4)]
+        assert at_once(*ruling) == [201] * 4
+        entries = call("GET", rulings)[1]["items"]
+        assert entries[-1] == call("GET", f"/mentions/{again}")[1]["ruling"]
+        times = [datetime.fromisoformat(entry["at"].replace("Z", "+00:00")) for entry in entries]
+        assert times == sorted(times), times
+
+
 def test_largest():
     # Each of these characters takes four bytes, and twelve once it's normalized for comparing.
     def longest(size, start=0):
@@ -78,7 +113,10 @@ def test_largest():
 
     def transcribe(document, count):
         body = {"name": longest(200), "text": longest(2000), "age": 200, "age_margin": 200}
-        return [add(f"/documents/{document}/mentions", **body) for _ in range(count)]
+        added = [add(f"/documents/{document}/mentions", **body) for _ in range(count)]
+        for mention in added:
+            add(f"/mentions/{mention}/rulings", youngest=100, oldest=200, reason=longest(2000))
+        return added
 
     baptism = add("/documents", kind="baptism", date="1820-09-10", title=longest(200), place=longest(200))
     fitting = transcribe(baptism, MAX_MENTIONS)
@@ -87,6 +125,13 @@ def test_largest():
     absorbed = add("/individuals", name=longest(200), mention_ids=fitting[half:])
     status, merged = call("POST", f"/individuals/{survivor}/merge", {"absorb": absorbed})
     assert status == 200 and len(merged["mentions"]) == MAX_MENTIONS, status
+
+    rulings = f"/mentions/{fitting[0]}/rulings"
+    status, refusal = call("POST", rulings, {"youngest": 0, "oldest": 0, "reason": longest(2000)})
+    assert status == 409 and refusal["clash_count"] == MAX_MENTIONS - 1, status
+    for _ in range(100):
+        add(rulings, youngest=0, oldest=200, reason=longest(2000))
+    assert len(call("GET", rulings)[1]["items"]) == 100
 
     clashing = transcribe(census_page(longest(200), longest(200, 1)), MAX_MENTIONS)
     status, refusal = call("POST", "/individuals", {"name": "Ann Quill", "mention_ids": clashing})
@@ -98,6 +143,12 @@ def test_largest():
     assert len(page["mentions"]) == MAX_MENTIONS - 1 and len(page["suggestions"]["items"]) == 100
     assert call("PUT", f"/individuals/{survivor}/mentions/{clashing[0]}")[0] == 200
 
+    assert call("DELETE", f"/individuals/{survivor}/mentions/{clashing[0]}")[0] == 200
+    for mention in clashing[:100]:
+        add(f"/mentions/{mention}/rulings", youngest=110, oldest=110, reason=longest(2000))
+    status, near = call("GET", f"/individuals/{absorbed}/near_misses?within=20")
+    assert status == 200 and [item["id"] for item in near["items"]] == clashing[:100], status
+
 
 servers = [
     subprocess.Popen([os.environ["PROGRAM"]], env={**os.environ, "PORT": str(port), "ADMIN_TOKEN": TOKEN})
@@ -107,6 +158,7 @@ try:
     wait_for(0)
     wait_for(1)
     test_races()
+    test_weighing_races()
     test_largest()
 finally:
     for server in servers:
