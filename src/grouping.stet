@@ -297,6 +297,20 @@ pub fn years_out(known: [Sighting], other: Sighting) -> Int? {
 
   // Where two ranges don't meet, their overlap runs backward, across the gap between them.
   common = sightings.birth_range(known).overlap(other.births())
-  distance = (try common.earliest) - (try common.latest)
+  (first, last) = (try common.earliest, try common.latest)
+  distance = first - last
+
+  // If they do meet, the last year of the overlap suits everyone. If not, one of its ends is the
+  // person's, and the other is the mention's.
+  prove if distance <= 0 {
+    every seen in known + [other] { seen.allows(last) }
+  }
+
+  prove if could_be_one_person(known) and distance > 0 {
+    theirs = sightings.birth_range(known)
+    (theirs.includes(first) and other.allows(first - distance))
+      or (theirs.includes(last) and other.allows(last + distance))
+  }
+
   if distance > 0 { distance } else { none }
 }

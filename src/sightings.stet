@@ -115,6 +115,14 @@ pub fn birth_range(sightings: [Sighting]) -> BirthRange {
     result.includes(year) == every sighting in sightings { sighting.allows(year) }
   }
 
+  // Only someone with no mentions has an open end. Anyone else's are those of their mentions.
+  claim if sightings.is_empty() {
+    result == BirthRange {}
+  } else {
+    sightings.any(sighting => sighting.births().earliest == result.earliest)
+      and sightings.any(sighting => sighting.births().latest == result.latest)
+  }
+
   var range = BirthRange {}
   for sighting in sightings { range = range.overlap(sighting.births()) }
 
