@@ -1,23 +1,24 @@
 # Notes
 
 ## Open questions about the spec
-- **Does a ruling count as a stated age in the order of suggestions?** It doesn't, since they're "ordered as today". A mention that states no age comes after those that do, even once it's ruled on.
-- **What does a volunteer get for withdrawing an attached mention that has entries?** 409 `already_attached`, as for any attached mention, whoever asks. The 403 comes once it's detached.
+- **What if a census's corrected date would leave someone no birth year, or alive after their burial?** The ticket takes any date and keeps each mention with its individual, but rules 4 and 5 outrank it. So that correction changes nothing, and gets 409 `would_contradict` with the people's ids, as a census's settings do. A researcher then detaches the mentions that don't belong, and sends it again. If two censuses are out by the same years, those who are in both may have to be detached from one until both are corrected.
 
 ## Rules that must always hold
 1. A mention belongs to at most one individual, and only a merge moves it straight to another.
 2. What a volunteer transcribed never changes, and a merge loses no mention.
 3. Nobody appears twice in one census.
-4. Nobody is alive after their burial.
-5. A person's birth range is exactly the overlap of the ranges that their mentions now allow, and it's never empty. That holds in an upgraded study too, and when rulings, censuses' settings and groupings change at once.
+4. Nobody is alive after their burial, even when a census's date is corrected.
+5. A person's birth range is exactly the overlap of the ranges that their mentions now allow, and it's never empty. That holds in an upgraded study too, and when rulings, groupings and censuses' settings and dates change at once.
 6. A grouping that could be one real person, who's at most 125 at each mention with no age or ruling, is never called a contradiction. So the truthful records of a life of up to 125 years never are, unless a ruling on one is wrong. A grouping that can't be one person changes nothing, and is told which documents clash.
 7. A suggested mention is unattached, and would fit.
 8. Only the current ADMIN_TOKEN signs in as account 1.
 9. No ruling or setting changes a transcription or an earlier entry, or lets anyone be in one census twice or alive after their burial.
 10. A near miss is kept out by age alone, and is never also a suggestion.
+11. Every page of a census has that census's date, even a page that's added while the date is being corrected.
+12. Correcting a census's date changes no mention's name, age, margin, text or individual, no ruling's entry, and no date outside that census.
 
 ## Other rules
-The owner has decided the first ten.
+The owner has decided the first twelve.
 - Relatives aren't mentions. A mention is of the person who was counted, baptised or buried, and the others go in its `text`.
 - A stated age is exact, unless the volunteer gives it a margin, or a researcher weighs it by its census's settings or a ruling. Ages are compared by year, so one person may be 40 in March 1851 and 39 that December.
 - A burial's age is as of the burial, and so is the limit of 125. So someone baptised at birth on 31 December 1820, who died on 30 December 1860 and was buried "aged 39" on 2 January, is refused unless that age has a margin or a ruling.
@@ -28,12 +29,15 @@ The owner has decided the first ten.
 - A character that can't be seen, but isn't white space, makes a name new. "East 1851" with a zero-width space (U+200B) in it is another census.
 - Saved twin censuses are two censuses, so one person may be in both. Nothing lists the twins or joins them.
 - Spacing counts in a person's name. A search for "Ann Quill" misses "Ann  Quill", and a suggestion or a near miss that's spaced that way ranks as another name.
+- A ruling doesn't count as a stated age in the order of suggestions. A mention that states no age comes after those that do, even once it's ruled on.
+- Withdrawing an attached mention gets 409 `already_attached`, whoever asks. If it has entries, a volunteer gets 403 once it's detached.
 - Every document has a full date. A census page takes its census's, and all the pages of a census count as that one census. Two censuses may share a night, and one person may be in both.
 - A census's name and a document's title are unique, ignoring case and space at either end, and counting any run of Unicode's white space as one space. They're kept and shown as typed. Twins that an earlier version saved both stay, as two censuses or documents, and their name is taken until both are withdrawn.
 - A document from the day of a burial doesn't clash with it. A person may be baptised more than once.
 - Names and places never make a clash. Suggestions that share a name with the person or one of their mentions come first, and within each half, those with a stated age.
-- Suggestions each fit the person alone, and may clash with one another. They and near misses are ranked afresh for each page, so after changing a person, a ruling or a census's settings, start from the first page again, or some may be skipped.
+- Suggestions each fit the person alone, and may clash with one another. They and near misses are ranked afresh for each page, so after changing a person, a ruling, or a census's settings or date, start from the first page again, or some may be skipped.
 - Nothing that's transcribed can be edited. To correct it, withdraw it and add it again. A mention can be withdrawn only while it's unattached, a document while it has no mentions, and a census while it has no pages.
+- A researcher can correct a census's date, to any that a new census could have. Its mentions' ages and rulings are then as of the new date, and the old one isn't kept. A baptism's or a burial's date was transcribed, so it can't be edited.
 - A mention allows the ages of its ruling, if one is in force. Otherwise a stated age has the larger of its own margin and its census's, and 4 more years at the top if the census is `rounded_down` and the age is 15, 20, 25 and so on.
 - A ruling, a lift or a change of settings that would leave anyone no birth year changes nothing.
 - A mention's entries stay with it until it's withdrawn, and once it has any, only a researcher can withdraw it. A ruling that repeats the one in force still adds an entry. `"lift": false` is the same as leaving it out.
