@@ -274,5 +274,34 @@ pub Migrations is db.Schema {
         """,
     ),
     db_rules.drop("has_a_birth_year_within_125"),
+
+    // A census's date can be corrected. This key takes its pages along, and refuses a page any
+    // other date.
+    db.step(
+      "pages_follow_their_census",
+      """
+        alter table document
+          drop constraint document_census_id_date_fkey,
+          add constraint document_census_id_date_fkey foreign key (census_id, date)
+            references census (id, date) on update cascade
+        """,
+    ),
+    db_rules.on_update(
+      "document_is_final_but_for_a_census_date",
+      "document",
+      """
+        new.id = old.id and new.kind = old.kind and new.title = old.title
+          and new.title_key = old.title_key and new.place = old.place
+          and new.added_by = old.added_by
+          and old.kind = 'census' and new.census_id = old.census_id
+        """,
+    ),
+    db_rules.drop("document_is_final"),
+    db_rules.on_update(
+      "census_keeps_its_id_and_name",
+      "census",
+      "new.id = old.id and new.name = old.name and new.name_key = old.name_key",
+    ),
+    db_rules.drop("census_is_final_but_for_its_ages"),
   ]
 }

@@ -194,9 +194,45 @@ test "the database refuses to change a transcription" {
     _ = mention(rhys, entry(rhys, "burial", "1860-05-01"), 40)
     expect breaks("mention_is_final", ["update mention set age = 41"])
     expect breaks("document_is_final", ["update document set date = '1861-05-01'"])
-    expect breaks("census_is_final", ["update census set name = 'Another'"])
-    expect breaks("census_is_final", ["update census set name_key = 'another'"])
-    expect breaks("census_is_final", ["update census set date = '1851-03-31', margin = 1"])
-    expect breaks("census_is_final", ["update census set id = 9"])
+    expect breaks("census_keeps_its_id_and_name", ["update census set name = 'Another'"])
+    expect breaks("census_keeps_its_id_and_name", ["update census set name_key = 'another'"])
+    expect breaks("census_keeps_its_id_and_name", ["update census set id = 9"])
+  })
+}
+
+test "the database changes a page only by its census's date" {
+  with_server(() => {
+    rhys = researcher()
+    folio = page(rhys, census(rhys, "1851-03-30"))
+    _ = census(rhys, "1861-04-07")
+
+    expect breaks("document_census_id_date_fkey", ["update document set date = '1851-03-31'"])
+    edits: List<sql.Statement> = [
+      "update document set id = 9",
+      "update document set title = 'Another'",
+      "update document set title_key = 'another'",
+      "update document set place = 'Another'",
+      "update document set added_by = 1",
+      "update document set kind = 'burial', census_id = null",
+      "update document set census_id = 2, date = '1861-04-07'",
+    ]
+
+    for statement in edits { expect breaks("document_is_final", [statement]) }
+
+    expect objection(["update census set date = '1851-03-31' where id = 1"]) is none
+    expect rhys.get("/documents/{folio}").text_at("date") == "1851-03-31"
+  })
+}
+
+test "the database refuses a census's date that would make someone impossible" {
+  with_server(() => {
+    rhys = researcher()
+    counted = mention(rhys, page(rhys, census(rhys, "1851-03-30")), 30)
+    _ = individual(rhys, [counted, mention(rhys, entry(rhys, "burial", "1851-06-01"), 30)])
+
+    expect breaks("never_after_burial", ["update census set date = '1851-06-02'"])
+    expect breaks("has_a_birth_year", ["update census set date = '1849-12-31'"])
+    expect objection(["update census set date = '1851-06-01'"]) is none
+    expect objection(["update census set date = '1850-01-01'"]) is none
   })
 }
