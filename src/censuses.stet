@@ -9,7 +9,7 @@ import server/http { Created, SignedIn }
 import server/row_ids { Id }
 import server/verbs { Verbs }
 import ./access { Censuses, Researcher }
-import ./contradictions
+import ./contradictions { CensusChange }
 import ./database { white_space }
 import ./fields { Name, Paging, RecordDate }
 import ./mentions
@@ -20,6 +20,7 @@ pub fn add_routes(edit router: http.Router<Text>) {
   router.change("POST /censuses", add_census)
   router.change("DELETE /censuses/:id", withdraw_census)
   router.change("PUT /censuses/:id/ages", weigh_ages)
+  router.change("PUT /censuses/:id/date", correct_date)
 }
 
 pub data Census is Json, Row { id: Id<Censuses>, name: Text, date: Date, ages: CensusAges }
@@ -56,7 +57,7 @@ fn withdraw_census(researcher: Researcher, edit tx: Tx, id: Int) {
   tx.must_change("delete from {access.censuses_to_change(researcher)} where id = {id}")
 }
 
-// ## Weighing its ages
+// ## Weighing its ages, and correcting its date
 
 // It saves the settings and then looks at what they've done, since a refusal undoes them.
 fn weigh_ages(researcher: Researcher, edit tx: Tx, id: Int, ages: CensusAges) -> Census {
@@ -67,19 +68,37 @@ fn weigh_ages(researcher: Researcher, edit tx: Tx, id: Int, ages: CensusAges) ->
     """)
     else fail error.not_found("There's no census {id}.")
 
-  stranded = without_a_birth_year(edit tx, id)
-  if stranded.first() is some(first) {
-    fail contradictions.refusal_of_settings(first.total, stranded.map(one => one.individual_id))
-  }
-
+  check_everyone_fits(edit tx, id, :settings)
   census
+}
+
+data Correction is Json { date: RecordDate }
+
+// A foreign key gives the census's pages the date too. As with settings, a refusal undoes it all.
+fn correct_date(researcher: Researcher, edit tx: Tx, id: Int, correction: Correction) -> Census {
+  census = tx.execute_one<Census>("""
+    update {access.censuses_to_change(researcher)} set date = {correction.date}
+    where id = {id} returning *
+    """)
+    else fail error.not_found("There's no census {id}.")
+
+  check_everyone_fits(edit tx, id, :date)
+  census
+}
+
+// Fails with 409 if a change to a census has ruled out anyone who's in it.
+fn check_everyone_fits(edit tx: Tx, census_id: Int, change: CensusChange) {
+  stranded = ruled_out(edit tx, census_id)
+  first = stranded.first() else return
+  fail contradictions.refusal_of_change(change, first.total, stranded.map(one => one.individual_id))
 }
 
 data Stranded is Row { individual_id: Int, total: Int }
 
-// Returns the first few of the people in a census who have no birth year, and how many there are.
-// The database does the search, since a census may have too many to load.
-fn without_a_birth_year(edit tx: Tx, census_id: Int) -> List<Stranded> {
+// Returns the first few of the people in a census who have no birth year or are alive after their
+// burial, and how many there are. The database does the search, since a census may have too many to
+// load.
+fn ruled_out(edit tx: Tx, census_id: Int) -> List<Stranded> {
   tx.all<Stranded>("""
     select individual_id, count(*) over () as total
     from {mentions.with_births(mentions.with_documents())} m
@@ -88,6 +107,7 @@ fn without_a_birth_year(edit tx: Tx, census_id: Int) -> List<Stranded> {
       where counted.census_id = {census_id})
     group by individual_id
     having max(earliest_birth) > min(latest_birth)
+      or max(date) > min(date) filter (where kind = 'burial')
     order by individual_id limit {contradictions.max_listed}
     """)
 }

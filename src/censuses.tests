@@ -1,9 +1,11 @@
 import keys
 import tasks
-import server/scenarios
+import server/scenarios { TestClient }
+import server/test_db
 import ./scenes {
-  attach, census, census_body, created, detach, entry, individual, is_conflict, mention, page,
-  range_in, researcher, set_ages, suggested, test_keys, volunteer, with_server,
+  attach, census, census_body, created, detach, entry, ids, individual, is_conflict, mention,
+  missed, page, range_in, researcher, set_ages, set_date, suggested, test_keys, volunteer,
+  with_server,
 }
 
 with scenarios
@@ -95,6 +97,7 @@ test "rounding down lets a mention in, and can't be turned off while someone rel
     refused = set_ages(rhys, census_id, 0, false)
     expect is_conflict(refused, "would_contradict") and refused.int_at("individual_count") == 1
     expect refused.json_at("individual_ids") == "[{ann}]"
+    expect refused.text_at("error") == "Those settings would leave 1 individual no birth year."
     expect rhys.get("/censuses").json_at("items.0.ages") == `{"margin":0,"rounded_down":true}`
 
     expect detach(rhys, ann, counted).status() == 200
@@ -150,6 +153,204 @@ test "when a mention is attached as its census stops being rounded down, one of 
 
     replies = simulate(only: [], () => tasks.map_index(2, i => {
       if i == 0 { attach(rhys, ann, counted) } else { set_ages(rhys, census_id, 0, false) }
+    }))
+
+    if replies[0].status() == 200 {
+      expect is_conflict(replies[1], "would_contradict")
+    } else {
+      expect is_conflict(replies[0], "contradiction") and replies[1].status() == 200
+    }
+  })
+}
+
+// ## Correcting its date
+
+// Returns the date of each item of a list.
+fn dates(by: TestClient, path: Str) -> List<Text> {
+  listed = by.get(path)
+  List.filled_by(listed.int_at("items.size"), at => listed.text_at("items.{at}.date"))
+}
+
+test "a corrected date shows on the census, its pages and their mentions" {
+  with_server(() => {
+    rhys = researcher()
+    census_id = created(rhys.post("/censuses", census_body("Eastmarch 1851", "1815-03-30")))
+    folios = ["Folio 1", "Folio 2"].map(title => page(rhys, census_id, title))
+    aged = `{"name":"Ann Quill","age":30,"text":"lacemaker"}`
+    found = [created(rhys.post("/documents/{folios[0]}/mentions", aged)), mention(rhys, folios[1])]
+    expect found.map(id => range_in(rhys.get("/mentions/{id}"))) == [(1784, 1785), (1689, 1815)]
+    transcribed = test_db.rows("select * from mention order by id")
+
+    corrected = set_date(rhys, census_id, "1851-03-30")
+    expect corrected.status() == 200
+    expect corrected.body
+      == `{"id":1,"name":"Eastmarch 1851","date":"1851-03-30","ages":{"margin":0,"rounded_down":false}}`
+    expect dates(rhys, "/documents") == ["1851-03-30", "1851-03-30"]
+    for at, folio in folios {
+      expect rhys.get("/documents/{folio}").text_at("date") == "1851-03-30"
+      shown = rhys.get("/mentions/{found[at]}")
+      expect shown.int_at("document.id") == folio and shown.text_at("document.date") == "1851-03-30"
+    }
+
+    expect found.map(id => range_in(rhys.get("/mentions/{id}"))) == [(1820, 1821), (1725, 1851)]
+    expect test_db.rows("select * from mention order by id") == transcribed
+    expect rhys.get("/documents/{page(rhys, census_id, "Folio 3")}").text_at("date") == "1851-03-30"
+  })
+}
+
+test "a person's range, suggestions and near misses follow a corrected date" {
+  with_server(() => {
+    rhys = researcher()
+    census_id = census(rhys, "1815-03-30")
+    ann = individual(rhys, [mention(rhys, page(rhys, census_id), 30)])
+    baptised = ["1785-01-10", "1818-03-01", "1820-09-10"].map(
+      date => mention(rhys, entry(rhys, "baptism", date), 0)
+    )
+    expect range_in(rhys.get("/individuals/{ann}")) == (1784, 1785)
+    expect suggested(rhys, ann) == [baptised[0]] and missed(rhys, ann).is_empty()
+
+    expect set_date(rhys, census_id, "1851-03-30").status() == 200
+    expect range_in(rhys.get("/individuals/{ann}")) == (1820, 1821)
+    expect suggested(rhys, ann) == [baptised[2]] and missed(rhys, ann) == [(baptised[1], 2)]
+  })
+}
+
+test "a census's settings and its mentions' rulings are as of its corrected date" {
+  with_server(() => {
+    rhys = researcher()
+    census_id = census(rhys, "1840-06-06")
+    expect set_ages(rhys, census_id, 0, true).status() == 200
+    folio = page(rhys, census_id)
+    found = [20, 70].map(age => mention(rhys, folio, age))
+    expect scenes.rule(rhys, found[1], 57, 62).status() == 201
+    expect found.map(id => range_in(rhys.get("/mentions/{id}"))) == [(1815, 1820), (1777, 1783)]
+    entries = rhys.get("/mentions/{found[1]}/rulings")
+    expect entries.int_at("items.size") == 1
+
+    expect set_date(rhys, census_id, "1841-06-06").json_at("ages")
+      == `{"margin":0,"rounded_down":true}`
+    expect found.map(id => range_in(rhys.get("/mentions/{id}"))) == [(1816, 1821), (1778, 1784)]
+    expect rhys.get("/mentions/{found[1]}/rulings").body == entries.body
+  })
+}
+
+test "a person's mentions are in order of the corrected date" {
+  with_server(() => {
+    rhys = researcher()
+    census_id = census(rhys, "1851-01-30")
+    counted = mention(rhys, page(rhys, census_id))
+    baptised = mention(rhys, entry(rhys, "baptism", "1851-02-01"))
+    ann = individual(rhys, [counted, baptised])
+    before = rhys.get("/individuals/{ann}")
+    expect ids(before, "mentions") == [counted, baptised] and range_in(before) == (1725, 1851)
+
+    expect set_date(rhys, census_id, "1851-03-30").status() == 200
+    after = rhys.get("/individuals/{ann}")
+    expect ids(after, "mentions") == [baptised, counted] and range_in(after) == (1725, 1851)
+  })
+}
+
+test "a correction changes no other date, and can be repeated or undone" {
+  with_server(() => {
+    rhys = researcher()
+    north = created(rhys.post("/censuses", census_body("North 1861", "1861-04-07")))
+    south = created(rhys.post("/censuses", census_body("South 1861", "1861-04-07")))
+    _ = (page(rhys, north), page(rhys, south), entry(rhys, "baptism", "1861-04-07"))
+
+    for date in ["1861-04-08", "1861-04-08", "1861-04-07", "0001-01-01", "9999-12-31"] {
+      expect set_date(rhys, north, date).status() == 200
+      expect dates(rhys, "/censuses") == [date, "1861-04-07"]
+      expect dates(rhys, "/documents") == [date, "1861-04-07", "1861-04-07"]
+    }
+
+    expect set_date(rhys, census(rhys, "1871-04-01"), "1871-04-02").text_at("date") == "1871-04-02"
+  })
+}
+
+test "only a researcher corrects a date, and has to give just a real one" {
+  with_server(() => {
+    rhys = researcher()
+    census_id = census(rhys, "1815-03-30")
+    _ = page(rhys, census_id)
+
+    (by, id, body, status) = each(
+      (volunteer(), census_id, `{"date":"1851-03-30"}`, 403),
+      (rhys, 99, `{"date":"1851-03-30"}`, 404),
+      (rhys, census_id, `{}`, 400),
+      (rhys, census_id, `{"date":null}`, 400),
+      (rhys, census_id, `{"date":"1851"}`, 400),
+      (rhys, census_id, `{"date":"1851-02-30"}`, 400),
+      (rhys, census_id, `{"date":"0000-01-01"}`, 400),
+      (rhys, census_id, `{"date":"1851-03-30","name":"Eastmarch 1851"}`, 400),
+    )
+    expect by.put("/censuses/{id}/date", body).status() == status
+    expect dates(rhys, "/censuses") + dates(rhys, "/documents") == ["1815-03-30", "1815-03-30"]
+  })
+}
+
+test "a page that's added as the date is corrected has the corrected date" {
+  with_server(() => {
+    (rhys, vera) = (researcher(), volunteer())
+    census_id = census(rhys, "1815-03-30")
+    replies = simulate(only: [], () => tasks.map_index(2, i => {
+      if i == 0 {
+        set_date(rhys, census_id, "1851-03-30")
+      } else {
+        vera.post("/documents", scenes.page_body("Folio 1", census_id))
+      }
+    }))
+
+    expect replies.map(reply => reply.status()) == [200, 201]
+    expect dates(rhys, "/documents") == ["1851-03-30"]
+  })
+}
+
+test "a date that would rule someone out is refused, until they've been put right" {
+  with_server(() => {
+    rhys = researcher()
+    census_id = census(rhys, "1851-03-30")
+    folio = page(rhys, census_id)
+    baptised = mention(rhys, entry(rhys, "baptism", "1820-09-10"), 0)
+    buried = mention(rhys, entry(rhys, "burial", "1851-06-01"))
+    ann = individual(rhys, [mention(rhys, folio, 30), baptised])
+    john = individual(rhys, [mention(rhys, folio), buried])
+    _ = individual(rhys, [mention(rhys, folio, 30)])
+    before = rhys.get("/mentions").body
+
+    for (date, people) in [
+      ("1848-12-31", "[{ann}]"),
+      ("1851-06-02", "[{john}]"),
+      ("1852-01-01", "[{ann},{john}]"),
+    ] {
+      refused = set_date(rhys, census_id, date)
+      expect is_conflict(refused, "would_contradict")
+      expect refused.json_at("individual_ids") == people
+      expect dates(rhys, "/censuses") == ["1851-03-30"] and rhys.get("/mentions").body == before
+    }
+
+    expect set_date(rhys, census_id, "1852-01-01").body
+      == `{"error":"That date would leave 2 individuals no birth year, or alive after their burial.","code":"would_contradict","individual_count":2,"individual_ids":[1,2]}`
+
+    // Someone may be counted on the day of their burial.
+    for date in ["1849-01-01", "1851-06-01"] {
+      expect set_date(rhys, census_id, date).status() == 200
+    }
+
+    expect detach(rhys, ann, baptised).status() == 200
+      and detach(rhys, john, buried).status() == 200
+    expect set_date(rhys, census_id, "1852-01-01").status() == 200
+  })
+}
+
+test "when a burial is attached as the census is moved past it, one of the two succeeds" {
+  with_server(() => {
+    rhys = researcher()
+    census_id = census(rhys, "1815-03-30")
+    ann = individual(rhys, [mention(rhys, page(rhys, census_id))])
+    buried = mention(rhys, entry(rhys, "burial", "1840-02-02"))
+
+    replies = simulate(only: [], () => tasks.map_index(2, i => {
+      if i == 0 { attach(rhys, ann, buried) } else { set_date(rhys, census_id, "1851-03-30") }
     }))
 
     if replies[0].status() == 200 {

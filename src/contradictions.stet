@@ -1,5 +1,5 @@
-// The refusal of a grouping, which names the documents that clash, and of a census's settings,
-// which names the people whom they'd rule out.
+// The refusal of a grouping, which names the documents that clash, and of a change to a census,
+// which names the people whom it would rule out.
 import error
 import json { Json }
 import server/http
@@ -88,23 +88,32 @@ pub fn refusal(group: [Mention], clashes: [Clash]) -> error.Error {
   error.with_attachment(conflict, attachment_name, json.encode(body).into_bytes())
 }
 
-data SettingsBody is Json {
+pub table CensusChange | subject: Str     | harm: Str {
+  settings             | "Those settings" | "no birth year"
+  date                 | "That date"      | "no birth year, or alive after their burial"
+}
+
+data ChangeBody is Json {
   error: Text,
   code: Text,
   individual_count: Int,
   individual_ids: List<Int>,
 }
 
-pub fn refusal_of_settings(individual_count: Int, take individual_ids: List<Int>) -> error.Error {
-  body = SettingsBody {
-    error: "Those settings would leave {individual_count.with_noun("individual", "individuals")} no birth year.",
+pub fn refusal_of_change(
+  change: CensusChange,
+  individual_count: Int,
+  take individual_ids: List<Int>,
+) -> error.Error {
+  people = individual_count.with_noun("individual", "individuals")
+  body = ChangeBody {
+    error: "{change.subject} would leave {people} {change.harm}.",
     code: "would_contradict",
     individual_count,
     individual_ids,
   }
 
-  conflict =
-    error.conflict("Those settings would leave someone no birth year.", code: "would_contradict")
+  conflict = error.conflict("That change would rule someone out.", code: "would_contradict")
   error.with_attachment(conflict, attachment_name, json.encode(body).into_bytes())
 }
 

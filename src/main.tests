@@ -499,6 +499,7 @@ fn set_up(name: Str) -> Customer {
   census_id = created(rhys.post("/censuses", scenes.census_body(name, "1851-03-30")))
   _ = created(rhys.post("/censuses", scenes.census_body("{name}'s spare", "1861-04-07")))
   _ = scenes.set_ages(rhys, census_id, 1, true)
+  _ = scenes.set_date(rhys, census_id, "1851-03-31")
   folio = page(vera, census_id, name)
   _ = page(vera, census_id, "{name}'s spare")
   _ = page(rhys, census_id, "{name} senior's spare")

@@ -70,6 +70,10 @@ pub fn set_ages(by: TestClient, census_id: Int, margin: Int, rounded_down: Bool)
   by.put("/censuses/{census_id}/ages", body)
 }
 
+pub fn set_date(by: TestClient, census_id: Int, date: Str) -> Reply {
+  by.put("/censuses/{census_id}/date", json.object().put("date", date).finish())
+}
+
 pub fn rule(
   by: TestClient,
   mention_id: Int,

@@ -192,3 +192,18 @@ test "someone who relies on a weighed age isn't blamed when a later upgrade fail
     expect refusal.contains("from_the_future") and not refusal.contains("no birth year")
   })
 }
+
+// ## Corrected dates
+
+// How many migrations there were before a census's date could be corrected.
+const before_correcting = 31
+
+test "a census that an earlier version saved can be corrected, along with its pages" {
+  steps = database.Migrations.steps[..each(first_release, before_correcting)]
+  test_db.run(main.main, steps, autostart: false, inserts: [rounded_census], () => {
+    upgrade()
+    expect scenes.set_date(admin(), 1, "1840-06-06").status() == 200
+    expect [1, 2, 3, 4].map(id => range_in(admin().get("/mentions/{id}")))
+      == [(1819, 1820), (1694, 1820), (1821, 1828), (1816, 1817)]
+  })
+}
