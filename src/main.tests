@@ -5,7 +5,7 @@ import server/access_test { Customer }
 import server/request_search
 import server/scenarios { Reply, TestClient, kill, start }
 import server/test_db
-import ./plain { Entry, Ruled, Settings, is_possible, transcribe_all }
+import ./plain { Entry, Night, Ruled, Settings, is_possible, transcribe_all }
 import ./scenes {
   missed, attach, census, created, detach, entry, ids, individual, is_conflict, mention, merge,
   page, propose, researcher, suggested, test_keys, volunteer, with_server,
@@ -25,7 +25,8 @@ type Model {
   people: List<Int> = [],
   merged: Map<Int, Int> = Map(),  // to whoever absorbed them
   settings: List<Settings> = plain.censuses.map(_ => plain.as_written),
-  rulings: List<(Int, Ruled?)> = [],  // each mention that was ruled on or lifted, oldest first
+  corrections: Map<Text, Night> = Map(),  // by the census's name
+  rulings: List<(Int, Ruled?)> = [],      // each mention that was ruled on or lifted, oldest first
 }
 
 fn Model.held_by(self, owner: Int?) -> List<Int> {
@@ -123,10 +124,24 @@ fn Model.weigh(edit self, pick: Int, settings: Settings) -> Answer {
     if seen.source.census == plain.censuses[pick] { seen.settings = settings }
   }
 
+  after.settings[pick] = settings
+  @change_census(after)
+}
+
+fn Model.correct(edit self, pick: Int, night: Night) -> Answer {
+  var after = copy self
+  for edit seen in after.entries {
+    if seen.source.census == plain.censuses[pick] { seen.corrected_to = night }
+  }
+
+  after.corrections[plain.censuses[pick]] = night
+  @change_census(after)
+}
+
+fn Model.change_census(edit self, take after: Model) -> Answer {
   stranded = @people.filter(person => not is_possible(after.evidence(person)))
   if not stranded.is_empty() { return :would_contradict(stranded.sorted()) }
-  @entries = after.entries
-  @settings[pick] = settings
+  self = after
   :status(200)
 }
 
@@ -142,11 +157,11 @@ data NamedClash { reason: Text, mentions: [Side; 2] }
 data Refusal is Json { clash_count: Int, clashes: List<NamedClash> }
 
 fn Model.side(self, at: Int) -> Side {
-  source = @entries[at].source
+  (source, date) = (@entries[at].source, @entries[at].date())
   Side {
     id: at + 1,
     birth_range: plain.birth_range([@entries[at]]),
-    document: ShownDocument { kind: source.kind, title: source.name, date: source.date() },
+    document: ShownDocument { kind: source.kind, title: source.name, date },
   }
 }
 
@@ -217,7 +232,7 @@ fn Model.expect_page(self, by: TestClient, person: Int) {
   expect json.decode<ShownPerson>(shown.body) == ShownPerson {
     id: person,
     birth_range: plain.birth_range(evidence),
-    mentions: @held_by(person).sorted_by(at => @entries[at].source.date()).map(at => @mention(at)),
+    mentions: @held_by(person).sorted_by(at => @entries[at].date()).map(at => @mention(at)),
   }
 
   expect ids(shown, "suggestions.items") == @suggestions(person)
@@ -229,6 +244,24 @@ data ShownCensuses is Json { items: List<ShownCensus> }
 
 fn shown_settings(by: TestClient) -> List<Settings> {
   json.decode<ShownCensuses>(by.get("/censuses").body).items.map(shown => shown.ages)
+}
+
+data Dated { date: Text }
+data ShownDates is Json { items: List<Dated> }
+
+// Returns the date of each census, and then of each document.
+fn shown_dates(by: TestClient) -> List<Text> {
+  ["/censuses", "/documents"].flat_map(
+    list => json.decode<ShownDates>(by.get(list).body).items.map(shown => copy shown.date)
+  )
+}
+
+fn Model.dates(self) -> List<Text> {
+  first_pages =
+    plain.censuses.filter_map(name => plain.Source.all.first_where(source => source.census == name))
+  (first_pages + plain.Source.all).map(
+    source => @corrections.get(source.census)?.date() else source.date()
+  )
 }
 
 data ShownEntry { youngest: Int?, oldest: Int? }
@@ -283,6 +316,7 @@ type Action =
   | rule(Position, Span)
   | lift(Position)
   | weigh(CensusPick, SmallMargin, Bool)
+  | correct(CensusPick, Night)
   | crash
 
 fn Model.person(self, pick: Pick) -> Int { @people[pick % @people.size] }
@@ -300,6 +334,7 @@ fn Model.send(self, by: TestClient, action: Action) -> Reply {
     }
     :lift(at) => scenes.lift(by, at + 1)
     :weigh(pick, margin, rounded_down) => scenes.set_ages(by, pick + 1, margin, rounded_down)
+    :correct(pick, night) => scenes.set_date(by, pick + 1, night.date())
     :crash => {
       kill()
       start([])
@@ -322,6 +357,7 @@ fn Model.apply(edit self, action: Action, reply: Reply) -> Answer {
     :rule(at, span) => @rule(at, span.ruled(@generation))
     :lift(at) => @rule(at, none)
     :weigh(pick, margin, rounded_down) => @weigh(pick, Settings { margin, rounded_down })
+    :correct(pick, night) => @correct(pick, night)
     :crash => :status(200)
   }
 }
@@ -339,7 +375,7 @@ fn Model.run(edit self, by: TestClient, actions: [Action]) {
     expect missed(by, person, limit: 1) == @near_misses(person)
   }
 
-  expect shown_settings(by) == @settings
+  expect shown_settings(by) == @settings and shown_dates(by) == @dates()
   for at in 0..@entries.size {
     if not @withdrawn.has(at) { @expect_rulings(by, at) }
   }
@@ -364,13 +400,40 @@ test "the server agrees with a plain model" (
   generation: Generation,
   entries: [Drawn; entry_count],
   firsts: [Position; 3],
-  actions: [Action; 27],
+  actions: [Action; 30],
 ) {
   set_time_limit(5m)
   with_server(() => {
     rhys = researcher()
     var model = Model(rhys, generation, entries, firsts)
     model.run(rhys, actions)
+  })
+}
+
+// Drawn mentions are seldom one person's, so these people each have a census and one other record.
+// The first two have ages that only just fit, and the others were buried.
+test "a census's date is refused exactly when the plain model rules someone out" {
+  set_time_limit(5m)
+  with_server(() => {
+    rhys = researcher()
+    pairs: List<(plain.Source, (SmallAge, SmallMargin)?)> = [
+      (:first_page, (3, 0)),
+      (:early_baptism, (0, 0)),
+      (:second_page, (1, 0)),
+      (:next_census, (2, 0)),
+      (:rival_census, none),
+      (:early_burial, none),
+      (:next_census, none),
+      (:late_burial, none),
+    ]
+
+    drawn = pairs.map(((source, age)) => Drawn { source, age, name: :ann })
+    var model = Model(rhys, :infants, drawn, [0, 2, 4])
+    model.run(rhys, [:attach(0, 1), :attach(1, 3), :attach(2, 5), :create([6, 7])])
+    expect model.held_by(none).is_empty()
+
+    pick = CensusPick(each(0..3))
+    model.run(rhys, Night.all.map(night => Action.correct(pick, night)))
   })
 }
 
@@ -402,6 +465,7 @@ type Racing =
   | rule(Contested, Span)
   | lift(Contested)
   | weigh(CensusPick, SmallMargin, Bool)
+  | correct(CensusPick, Night)
 
 fn Racing.action(self) -> Action {
   match self {
@@ -413,6 +477,7 @@ fn Racing.action(self) -> Action {
     :rule(at, span) => :rule(at, span)
     :lift(at) => :lift(at)
     :weigh(pick, margin, rounded_down) => :weigh(pick, margin, rounded_down)
+    :correct(pick, night) => :correct(pick, night)
   }
 }
 
@@ -432,7 +497,7 @@ fn Model.race(edit self, by: TestClient, rounds: [[Racing; 3]]) {
     before = copy self
     replies = tasks.map_index(3, i => before.send(by, actions[i]))
     stored = json.decode<ShownMentions>(by.get("/mentions").body).items
-    settings = shown_settings(by)
+    (settings, dates) = (shown_settings(by), shown_dates(by))
 
     explanations = orders_of_three.filter_map(order => {
       var after = copy before
@@ -440,7 +505,7 @@ fn Model.race(edit self, by: TestClient, rounds: [[Racing; 3]]) {
         if not after.apply(actions[i], replies[i]).is_given_by(replies[i]) { return none }
       }
 
-      if after.settings != settings { return none }
+      if after.settings != settings or after.dates() != dates { return none }
       kept = List.filled_by(@entries.size, at => at).filter(at => not after.withdrawn.has(at))
       if kept.map(at => after.mention(at)) == stored { some(after) } else { none }
     })

@@ -25,6 +25,19 @@ pub fn Source.date(self) -> Text { "{@year}-{@day}" }
 // In the order that they're added, so their ids are from 1 up.
 pub const censuses: [Str] = ["East 1851", "West 1851", "East 1852"]
 
+// What a census's date may be corrected to: the other documents' days, and the days next to them.
+pub table Night        | year: Int | day: Str {
+  before_early_baptism | 1847      | "12-31"
+  year_before          | 1850      | "03-30"
+  early_burial_day     | 1851      | "03-30"
+  after_early_burial   | 1851      | "03-31"
+  year_after           | 1852      | "01-01"
+  late_burial_day      | 1853      | "06-01"
+  after_late_burial    | 1853      | "06-02"
+}
+
+pub fn Night.date(self) -> Text { "{@year}-{@day}" }
+
 pub data Stated { years: Int, margin: Int }
 pub data Settings is Json { margin: Int, rounded_down: Bool }
 pub data Ruled is Json { youngest: Int, oldest: Int }
@@ -43,10 +56,14 @@ pub data Entry {
   name: Name = :ann,
   settings: Settings = as_written,
   ruled: Ruled? = none,
+  corrected_to: Night? = none,
 }
 
+pub fn Entry.date(self) -> Text { @corrected_to?.date() else @source.date() }
+
 fn Entry.allows(self, born: Int) -> Bool {
-  [@source.year - born, @source.year - born - 1].any(age => {
+  year = @corrected_to?.year else @source.year
+  [year - born, year - born - 1].any(age => {
     if @ruled is some(ruled) { return ruled.youngest <= age <= ruled.oldest }
     stated = @age else return 0 <= age <= 125
     is_rounded = @settings.rounded_down and stated.years >= 15 and stated.years % 5 == 0
@@ -76,7 +93,7 @@ pub fn broken_rules(group: [Entry]) -> List<Text> {
   counted_in = group.filter(seen => seen.source.kind == "census").map(seen => seen.source.census)
   if Set.of(counted_in).size < counted_in.size { broken.push("same_census") }
   for burial in group.filter(seen => seen.source.kind == "burial") {
-    for later in group.filter(seen => seen.source.date() > burial.source.date()) {
+    for later in group.filter(seen => seen.date() > burial.date()) {
       broken.push(if later.source.kind == "burial" { "buried_twice" } else { "alive_after_burial" })
     }
   }
