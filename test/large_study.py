@@ -173,6 +173,14 @@ def test_settings():
         too_costly.append("PUT /censuses/1/ages")
 
 
+def test_correction():
+    """A census's date goes to each of its pages, and is tried on each of its people."""
+    _, reads = measure("PUT", "/censuses/1/date", {"date": "1814-04-01"})
+    assert sql("select distinct date from document where census_id = 1") == "1814-04-01"
+    if not 0 < reads.rows <= 4 * ROWS:
+        too_costly.append("PUT /censuses/1/date")
+
+
 with server():  # It makes the tables.
     pass
 sql(STUDY)
@@ -181,4 +189,5 @@ test_lists()
 test_searches()
 test_changes()
 test_settings()
+test_correction()
 assert not too_costly, too_costly

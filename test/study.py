@@ -106,6 +106,28 @@ def test_weighing_races():
         assert times == sorted(times), times
 
 
+def test_correcting_races():
+    """A census's date is corrected as pages are added to it, and as someone in it is given a burial."""
+    burial = add("/documents", kind="burial", date="1860-05-01", title="Burials", place="Alderby")
+    for turn in range(20):
+        census = add("/censuses", name=f"Misdated {turn}", date="1815-03-30")
+        date = f"/censuses/{census}/date"
+        adding = [
+            ("POST", "/documents", {"kind": "census", "census_id": census, "title": f"{turn}, {at}", "place": "Alderby"})
+            for at in range(4)
+        ]
+        statuses = at_once(*adding[:2], ("PUT", date, {"date": "1851-03-30"}), *adding[2:])
+        assert statuses == [201, 201, 200, 201, 201], statuses
+        pages = call("GET", f"/documents?census_id={census}")[1]["items"]
+        assert [page["date"] for page in pages] == ["1851-03-30"] * 4, pages
+
+        counted = add(f"/documents/{pages[0]['id']}/mentions", name="Ann Quill")
+        ann = add("/individuals", name="Ann Quill", mention_ids=[counted])
+        buried = add(f"/documents/{burial}/mentions", name="Ann Quill")
+        statuses = at_once(attaching(ann, buried), ("PUT", date, {"date": "1861-04-07"}))
+        assert sorted(statuses) == [200, 409], statuses
+
+
 def test_largest():
     # Each of these characters takes four bytes, and twelve once it's normalized for comparing.
     def longest(size, start=0):
@@ -159,6 +181,7 @@ try:
     wait_for(1)
     test_races()
     test_weighing_races()
+    test_correcting_races()
     test_largest()
 finally:
     for server in servers:
