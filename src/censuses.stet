@@ -76,6 +76,12 @@ data Correction is Json { date: RecordDate }
 
 // A foreign key gives the census's pages the date too. As with settings, a refusal undoes it all.
 fn correct_date(researcher: Researcher, edit tx: Tx, id: Int, correction: Correction) -> Census {
+  // It only succeeds if a search of this census, after the date was saved, finds nobody ruled out.
+  claim before ruled_out(_, _) { Tx.execute_one returned _ }
+  claim if succeeds {
+    any ruled_out(_, searched) returned found { searched == id and found.is_empty() }
+  }
+
   census = tx.execute_one<Census>("""
     update {access.censuses_to_change(researcher)} set date = {correction.date}
     where id = {id} returning *

@@ -161,3 +161,9 @@ pub proof fn settings_only_widen_stated_ages(sighting: Sighting, settings: Censu
     Sighting { ..sighting, census_ages: settings }.births() == sighting.births()
   }
 }
+
+// Correcting a date moves a mention's birth years by as many calendar years, however it's weighed.
+pub proof fn a_new_date_moves_the_births(sighting: Sighting, date: Date, year: Int) {
+  claim Sighting { ..sighting, date }.births().includes(year + date.year - sighting.date.year)
+    == sighting.births().includes(year)
+}
