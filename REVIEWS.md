@@ -37,3 +37,26 @@ README.md or NOTES.md names each of these, and I saw each happen.
 - Strangers, replaced tokens and volunteers on 19 routes, and idempotency keys that were repeated, reused or shared between accounts.
 - A person with 200 mentions, each with the longest name, text and reason.
 - One new page during a 7 s correction, killing the server during one, and correcting a study that the previous version saved.
+
+## 2027-01-07, at 8ab0c3d
+A second look at the same code, where the review above didn't go. I found no new bug.
+
+The bug above is still there. In a study of about 335,000 mentions, with one write to the census every two seconds, correcting its date got 503 after 19 s and changed nothing. Readers weren't held up.
+
+### For the owner to decide
+I saw each of these happen. An owner could fairly have wanted each, so I don't count them as bugs.
+- **A repeated request for a token is done twice, though README.md says that a write is done once for each `idempotency-key`.** Send `POST /accounts/:id/token` twice with one key, in turn or at once. Both get 201, with different tokens, and one of those then gets 401. The code means it, since a token isn't stored, but README.md gives no exception. An admin whose client retries may hand out the dead one.
+- **A curly apostrophe makes a second census.** "St John's 1851" and "St John’s 1851" were both accepted, and one person was then put in both. It's like the zero-width space that you've decided, but a phone's keyboard does it unasked.
+- **A search by name misses some ordinary ways of typing the same name,** which matters for a surname that's traced worldwide. "o'neil" misses "O’Neil", "muller" misses "Müller", "παπαδόπουλος" misses "ΠΑΠΑΔΟΠΟΥΛΟΣ", and "işık" misses "IŞIK". README.md warns only of spacing.
+- **A mistaken individual can't be renamed or withdrawn,** only merged into another. After "Nan Twill" is merged into "Ann Quill", `GET /individuals?name=twill` finds nobody.
+- **No route lists the accounts.** So nobody can look up who an `added_by` or a ruling's `by` is. Nor can an admin see which accounts were added during a leak, whose tokens NOTES.md says to replace.
+- **Nothing stops a copy of the earlier version that's left running through an upgrade.** README.md says to stop them first. One that I left (1629fad) showed a person as born from 1819 to 1811. It also let a volunteer withdraw a mention that had been ruled on, which deleted the ruling.
+
+### What I tried
+- A study grown from nothing to 63,000 mentions through the routes alone, by eight researchers with no pauses. Twelve of about 140,000 requests got 503 for conflicts, and none failed otherwise.
+- Twelve other races, 150 times each, on two copies. They set withdrawals against a ruling, an attach, a transcription or a new page, and merges against a detach, an attach or a ruling. The rest were three merges in a ring, two rulings that only fit alone, two lifts, twin names, and reading a person as they change. Each ended as it would in some order.
+- Cutting every database connection 60 times while four clients retried under their keys. Each of 8,701 mentions was saved once. Keys also held when eight repeats came at once, and after a token or ADMIN_TOKEN was replaced.
+- Upgrading 320,000 mentions from the first release (581dd4f), killed ten times on the way. Also a refused upgrade, mended as README.md says, four copies starting at once, and a `pg_dump` and restore.
+- Six other shapes of study, of 80,000 to 400,000 mentions, with from one mention to a whole census on a page, and from 1% to nearly all attached. No request took over 3 s. Nor did one on a census too new for Postgres's statistics, or on a small census while others wrote.
+- Repeating each kind of search 40 times, and following `next` for up to 2,600 pages, in a study of 320,000. None slowed down or repeated an item.
+- Malformed and ambiguous JSON, such as repeated fields, bad UTF-8 and a page with its own date. Also odd queries, other methods, names in other scripts, and redirects after two merges.
