@@ -1,5 +1,6 @@
 import codec
 import keys
+import tasks
 import server/scenarios { anonymous, start }
 import server/test_db
 import server/two_worlds
@@ -78,6 +79,34 @@ test "each account has just its latest token, and account 1's is ADMIN_TOKEN" {
         expect (latest.get(tried) == 1) == (tried == setting)
       }
     }
+  })
+}
+
+fn signs_in(token: Str) -> Bool {
+  status = scenes.with_token("someone", token).get("/censuses").status()
+  expect status is 200 | 401
+  status == 200
+}
+
+test "a repeated request for a token leaves the first token working" {
+  with_server(() => {
+    path = "/accounts/{scenes.add_account("vera", "volunteer")}/token"
+    retrying = admin().with_header("idempotency-key", "first")
+    first = retrying.post(path, "")
+    expect first.status() == 201
+    expect is_conflict(retrying.post(path, ""), "already_done")
+    expect signs_in(first.text_at("token"))
+
+    racing = admin().with_header("idempotency-key", "second")
+    twins = simulate(only: [], () => tasks.map_index(2, _ => racing.post(path, "")))
+      .sorted_by(reply => reply.status())
+    expect twins[0].status() == 201 and is_conflict(twins[1], "already_done")
+    second = twins[0].text_at("token")
+    expect signs_in(second) and not signs_in(first.text_at("token"))
+
+    keyless = admin().post(path, "")
+    expect keyless.status() == 201
+    expect signs_in(keyless.text_at("token")) and not signs_in(second)
   })
 }
 
