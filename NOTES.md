@@ -16,6 +16,7 @@
 10. A near miss is kept out by age alone, and is never also a suggestion.
 11. Every page of a census has that census's date, even a page that's added while the date is being corrected.
 12. Correcting a census's date changes no mention's name, age, margin, text or individual, no ruling's entry, and no date outside that census.
+13. A write that's sent again under the same key is done once, on every route.
 
 ## Other rules
 The owner has decided the first twelve.

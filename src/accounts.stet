@@ -13,8 +13,8 @@ import ./fields { Name }
 pub fn add_routes(edit router: http.Router<Text>) {
   router.change("POST /accounts", add_account)
 
-  // A token is never stored, so a retry can't be sent the same one. It gets a new one.
-  router.change("POST /accounts/:id/token", replace_token, key: :ignored)
+  // A reply with a token in it is never stored, so a repeat under the same key gets 409.
+  router.change("POST /accounts/:id/token", replace_token)
 }
 
 data NewAccount is Json { name: Name, role: Role }

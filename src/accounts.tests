@@ -113,8 +113,13 @@ test "a repeated request for a token leaves the first token working" {
 test "a token isn't stored, even for a retry" {
   with_server(() => {
     _ = researcher()
-    retrying = admin().with_header("idempotency-key", "k")
-    tokens = List.filled_by(2, _ => retrying.post("/accounts/2/token", "").text_at("token"))
+    tokens = ["first", "second"].map(key => {
+      retrying = admin().with_header("idempotency-key", key)
+      token = retrying.post("/accounts/2/token", "").text_at("token")
+      expect not retrying.post("/accounts/2/token", "").contains(token)
+      token
+    })
+
     expect tokens[0] != tokens[1]
 
     stored = test_db.read_rows().map(row => row.value).join(" ")
