@@ -37,6 +37,23 @@ fn Unique.add_as_first_release(self, name: Str) {
   }
 }
 
+test "an apostrophe's shape doesn't make a name new, but an accent does" {
+  with_server(() => {
+    unique = each(Unique.all)
+    expect unique.add("St John's 1851").status() == 201
+    for twin in ["St John’s 1851", "st john‘s  1851", "St Johnʼs 1851"] {
+      expect is_conflict(unique.add(twin), unique.code)
+    }
+
+    for name in ["St Johns 1851", "Müll 1851", "Mull 1851", "St John’s burials"] {
+      added = unique.add(name)
+      expect added.status() == 201 and added.text_at(unique.field) == name
+    }
+
+    expect is_conflict(unique.add("St John's burials"), unique.code)
+  })
+}
+
 const gaps: List<Text> = ["", " ", "  ", "\t", "\u{a0}", " \u{3000}\n"]
 
 // All that a reader can see of a gap is whether there is one.

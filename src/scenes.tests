@@ -128,6 +128,11 @@ pub fn ids(reply: Reply, list: Str) -> List<Int> {
   List.filled_by(reply.int_at("{list}.size"), at => reply.int_at("{list}.{at}.id"))
 }
 
+// Returns the name of each of a reply's items.
+pub fn names(reply: Reply) -> List<Text> {
+  List.filled_by(reply.int_at("items.size"), at => reply.text_at("items.{at}.name"))
+}
+
 pub fn page(by: TestClient, census_id: Int, title: Str = "Folio 1") -> Int {
   created(by.post("/documents", page_body("Census {census_id}, {title}", census_id)))
 }

@@ -108,9 +108,7 @@ const twin_censuses: Sql = """
 test "saved twins both stay, and each saved name is taken however it's spaced" {
   with_old_study([twin_censuses], () => {
     upgrade()
-    listed = admin().get("/censuses")
-    expect List.filled_by(listed.int_at("items.size"), at => listed.text_at("items.{at}.name"))
-      == ["East 1851", "East  1851", "West  1861"]
+    expect scenes.names(admin().get("/censuses")) == ["East 1851", "East  1851", "West  1861"]
     expect is_conflict(
       admin().post("/censuses", census_body("West 1861", "1861-04-07")),
       "name_taken",
@@ -124,6 +122,37 @@ test "saved twins both stay, and each saved name is taken however it's spaced" {
     }
 
     expect admin().post("/censuses", east).status() == 201
+  })
+}
+
+// How many migrations there were while an apostrophe's shape counted.
+const before_apostrophes = 36
+
+const twin_apostrophes: Sql = """
+  insert into census (name, name_key, date) values
+    ('St John''s 1851', 'st john''s 1851', '1851-03-30'),
+    ('St John’s 1851', 'st john’s 1851', '1851-03-30'),
+    ('St Anne’s 1861', 'st anne’s 1861', '1861-04-07');
+  insert into document (kind, title, title_key, place, date, census_id, added_by) values
+    ('census', 'a', 'a', 'Alderby', '1851-03-30', 1, 1),
+    ('census', 'b', 'b', 'Alderby', '1851-03-30', 2, 1);
+  insert into mention (document_id, name, name_key, age, age_margin, text, added_by) values
+    (1, 'Zoë O’Neil', 'zoë o’neil', 30, 0, '', 1), (2, 'Ann', 'ann', 31, 0, '', 1);
+  insert into individual (name, name_key) values ('Zoë O’Neil', 'zoë o’neil');
+  insert into attachment (mention_id, individual_id) values (1, 1), (2, 1)
+  """
+
+test "saved twins that differ in an apostrophe both stay, with whoever is in both" {
+  steps = database.Migrations.steps[..before_apostrophes]
+  test_db.run(main.main, steps, autostart: false, inserts: [twin_apostrophes], () => {
+    upgrade()
+    expect scenes.names(admin().get("/censuses"))
+      == ["St John's 1851", "St John’s 1851", "St Anne’s 1861"]
+    zoe = admin().get("/individuals/1")
+    expect scenes.ids(zoe, "mentions") == [1, 2] and range_in(zoe) == (1820, 1820)
+    for name in ["St Anne's 1861", "St Johnʼs 1851"] {
+      expect is_conflict(admin().post("/censuses", census_body(name, "1861-04-07")), "name_taken")
+    }
   })
 }
 
