@@ -21,7 +21,7 @@ fn Unique.add(self, name: Str) -> Reply {
   }
 }
 
-// The first release's keys kept the space between words as it was typed.
+// The first release's keys kept apostrophes, and the space between words, as they were typed.
 fn Unique.add_as_first_release(self, name: Str) {
   key = unicode.name_key(name)
   with db.Pool = db.new_pool(), db.Db = test_db.of_scene() {
@@ -81,6 +81,33 @@ test "a name is refused exactly when it looks like a saved one, whichever versio
   })
 }
 
+// The four apostrophes, and then some marks that are like them but stay apart.
+const marks: List<Text> = ["'", "‘", "’", "ʼ", "`", "´", "ʻ", "‛", "′"]
+
+test "two marks make the same name exactly when both are apostrophes, whichever version saved one" {
+  with_server(() => {
+    (unique, is_old, gap) = (each(Unique.all), each(false, true), each(" ", "  "))
+    for i, saved_mark in marks {
+      for j, typed_mark in marks {
+        saved = "{saved_mark}t John{saved_mark}s{gap}{i}.{j}"
+        if is_old {
+          unique.add_as_first_release(saved)
+        } else {
+          expect unique.add(saved).text_at(unique.field) == saved
+        }
+
+        typed = "{typed_mark}T JOHN{typed_mark}S {i}.{j}"
+        reply = unique.add(typed)
+        if i == j or max(i, j) < 4 {
+          expect is_conflict(reply, unique.code)
+        } else {
+          expect reply.status() == 201 and reply.text_at(unique.field) == typed
+        }
+      }
+    }
+  })
+}
+
 test "each of Unicode's white spaces counts as a space, and the characters beside them don't" {
   with_server(() => {
     unique = each(Unique.all)
@@ -103,9 +130,10 @@ test "each of Unicode's white spaces counts as a space, and the characters besid
   })
 }
 
-test "when three spacings of a name are added at once, one is" {
+test "when three ways of typing a name are added at once, one is" {
   with_server(() => {
-    (unique, names) = (each(Unique.all), ["East  1851", "East\t1851", "East\u{a0}1851"])
+    unique = each(Unique.all)
+    names = each(["East  1851", "East\t1851", "East\u{a0}1851"], ["John‘s", "John’s", "Johnʼs"])
     replies = simulate(only: [], () => tasks.map_index(3, i => unique.add(names[i])))
     expect replies.count(reply => reply.status() == 201) == 1
     expect replies.count(reply => is_conflict(reply, unique.code)) == 2
