@@ -17,6 +17,7 @@
 11. Every page of a census has that census's date, even a page that's added while the date is being corrected.
 12. Correcting a census's date changes no mention's name, age, margin, text or individual, no ruling's entry, and no date outside that census.
 13. A write that's sent again under the same key is done once, on every route.
+14. Every name and title is kept and shown exactly as it was typed, and a saved study opens with every grouping and birth range as it was.
 
 ## Other rules
 The owner has decided the first twelve.
@@ -33,7 +34,7 @@ The owner has decided the first twelve.
 - A ruling doesn't count as a stated age in the order of suggestions. A mention that states no age comes after those that do, even once it's ruled on.
 - Withdrawing an attached mention gets 409 `already_attached`, whoever asks. If it has entries, a volunteer gets 403 once it's detached.
 - Every document has a full date. A census page takes its census's, and all the pages of a census count as that one census. Two censuses may share a night, and one person may be in both.
-- A census's name and a document's title are unique, ignoring case and space at either end, and counting any run of Unicode's white space as one space. They're kept and shown as typed. Twins that an earlier version saved both stay, as two censuses or documents, and their name is taken until both are withdrawn.
+- A census's name and a document's title are unique, ignoring case and space at either end, and counting any run of Unicode's white space as one space. The apostrophes ' (U+0027), ‘ (U+2018), ’ (U+2019) and ʼ (U+02BC) count as one character, but accents count. They're kept and shown as typed. Twins that an earlier version saved both stay, as two censuses or documents, and their name is taken until both are withdrawn.
 - A document from the day of a burial doesn't clash with it. A person may be baptised more than once.
 - Names and places never make a clash. Suggestions that share a name with the person or one of their mentions come first, and within each half, those with a stated age.
 - Suggestions each fit the person alone, and may clash with one another. They and near misses are ranked afresh for each page, so after changing a person, a ruling, or a census's settings or date, start from the first page again, or some may be skipped.

@@ -10,7 +10,7 @@ import server/row_ids { Id }
 import server/verbs { Verbs }
 import ./access { Censuses, Researcher }
 import ./contradictions { CensusChange }
-import ./database { white_space }
+import ./database { current_name_key }
 import ./fields { Name, Paging, RecordDate }
 import ./mentions
 import ./sightings { CensusAges }
@@ -34,15 +34,15 @@ data NewCensus is Json { name: Name, date: RecordDate }
 fn add_census(researcher: Researcher, edit tx: Tx, new: NewCensus) -> Created<Census> {
   key = fields.unique_key(new.name)
 
-  // The unique key doesn't see a twin that an earlier version saved with other spacing.
+  // The unique key doesn't see a twin that an earlier version saved with other spacing or
+  // apostrophes.
   Created(
     tx.execute_one<Census>("""
       insert into {access.censuses_to_change(researcher)} (name, name_key, date)
       select {new.name}, {key}, {new.date}::date
       where not exists (
         select 1 from {access.censuses()} twin
-        where twin.name_key <> regexp_replace(twin.name_key, {white_space}, ' ', 'g')
-          and regexp_replace(twin.name_key, {white_space}, ' ', 'g') = {key})
+        where name_key <> {current_name_key} and {current_name_key} = {key})
       on conflict (name_key) do nothing returning *
       """)
       else fail error.conflict("A census already has that name.", code: "name_taken")

@@ -5,11 +5,22 @@ import server/db_rules
 import server/idempotency_sql
 
 // A pattern for a run of Unicode's white space. What `\s` matches depends on the database's locale.
-// Migrations have this in them, so it can't be edited.
-pub const white_space: Sql = """
+// Migrations have this and the next three in them, so they can't be edited.
+const white_space: Sql = """
   '[' || chr(9) || '-' || chr(13) || ' ' || chr(133) || chr(160) || chr(5760) || chr(8192) || '-'
     || chr(8202) || chr(8232) || chr(8233) || chr(8239) || chr(8287) || chr(12288) || ']+'
   """
+
+// The arguments of `translate` that make each apostrophe the plain one.
+const plain_apostrophes: Sql = "chr(8216) || chr(8217) || chr(700), repeat(chr(39), 3)"
+
+// A row's `fields.unique_key`. What's stored differs if an earlier version saved it with other
+// spacing or apostrophes.
+pub const current_name_key: Sql =
+  "translate(regexp_replace(name_key, {white_space}, ' ', 'g'), {plain_apostrophes})"
+
+pub const current_title_key: Sql =
+  "translate(regexp_replace(title_key, {white_space}, ' ', 'g'), {plain_apostrophes})"
 
 pub type Migrations {}
 
@@ -303,5 +314,29 @@ pub Migrations is db.Schema {
       "new.id = old.id and new.name = old.name and new.name_key = old.name_key",
     ),
     db_rules.drop("census_is_final_but_for_its_ages"),
+
+    // Earlier keys also kept each apostrophe's shape. These find a row with either kind of old key.
+    db.step(
+      "index_censuses_with_old_keys",
+      """
+        create index concurrently if not exists census_with_old_key
+        on census ({current_name_key}) where name_key <> {current_name_key}
+        """,
+    ),
+    db.step(
+      "index_documents_with_old_keys",
+      """
+        create index concurrently if not exists document_with_old_key
+        on document ({current_title_key}) where title_key <> {current_title_key}
+        """,
+    ),
+    db.step(
+      "unindex_oddly_spaced_censuses",
+      "drop index concurrently if exists census_oddly_spaced",
+    ),
+    db.step(
+      "unindex_oddly_spaced_documents",
+      "drop index concurrently if exists document_oddly_spaced",
+    ),
   ]
 }

@@ -9,7 +9,7 @@ import server/row_ids { Id }
 import server/verbs { Verbs }
 import ./access { Documents }
 import ./censuses { Census }
-import ./database { white_space }
+import ./database { current_title_key }
 import ./fields { Name, Paging, RecordDate }
 import ./sightings { Occasion }
 
@@ -72,7 +72,8 @@ fn add_document(caller: SignedIn<Text>, edit tx: Tx, new: NewDocument) -> Create
 
   key = fields.unique_key(entry.title)
 
-  // The unique key doesn't see a twin that an earlier version saved with other spacing.
+  // The unique key doesn't see a twin that an earlier version saved with other spacing or
+  // apostrophes.
   Created(
     tx.execute_one<Document>("""
       insert into {access.own_documents(caller)}
@@ -81,8 +82,7 @@ fn add_document(caller: SignedIn<Text>, edit tx: Tx, new: NewDocument) -> Create
         {census_id}, {access.account_id(caller)}
       where not exists (
         select 1 from {access.documents()} twin
-        where twin.title_key <> regexp_replace(twin.title_key, {white_space}, ' ', 'g')
-          and regexp_replace(twin.title_key, {white_space}, ' ', 'g') = {key})
+        where title_key <> {current_title_key} and {current_title_key} = {key})
       on conflict (title_key) do nothing returning *
       """)
       else fail error.conflict("A document already has that title.", code: "title_taken")

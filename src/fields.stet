@@ -13,8 +13,14 @@ pub type Explanation = Text
     "must have 1 to 2000 characters"
 
 // Two censuses' names, or two documents' titles, are the same if they have the same words, in any
-// case.
-pub fn unique_key(name: Str) -> Text { unicode.words(unicode.name_key(name)).join(" ") }
+// case and with any apostrophes.
+pub fn unique_key(name: Str) -> Text {
+  unicode.words(with_plain_apostrophes(unicode.name_key(name))).join(" ")
+}
+
+fn with_plain_apostrophes(text: Str) -> Text {
+  text.replace("\u{2018}", "'").replace("\u{2019}", "'").replace("\u{2bc}", "'")
+}
 
 // A Date may be in the year 0, which the calendar and Postgres don't have.
 pub type RecordDate = Date where it.year >= 1, "must be in the year 1 or later"
