@@ -1,13 +1,18 @@
-// Which names count as the same, wherever a name has to be unique.
+// Which names count as the same, where one has to be unique, and among people's names.
 import keys
 import tasks
 import server/db
 import server/scenarios { Reply }
 import server/test_db
-import ./scenes { admin, census_body, entry_body, is_conflict, test_keys, with_server }
+import ./scenes {
+  admin, census_body, created, entry, entry_body, is_conflict, mention, missed, propose, searched,
+  suggested, test_keys, with_server,
+}
 
 with scenarios
 with Keys, keys.KeyChecks = test_keys()
+
+// ## Censuses' names and documents' titles
 
 table Unique     | field: Str | code: Str {
   census_name    | "name"     | "name_taken"
@@ -137,5 +142,46 @@ test "when three ways of typing a name are added at once, one is" {
     replies = simulate(only: [], () => tasks.map_index(3, i => unique.add(names[i])))
     expect replies.count(reply => reply.status() == 201) == 1
     expect replies.count(reply => is_conflict(reply, unique.code)) == 2
+  })
+}
+
+// ## People's names
+
+// Adds a mention and an individual of this name, and returns the individual's id.
+fn add_person(document_id: Int, name: Str) -> Int {
+  _ = mention(admin(), document_id, 0, name)
+  created(propose(admin(), [], name))
+}
+
+test "a search ignores case, accents and an apostrophe's shape, but not spacing or spelling" {
+  with_server(() => {
+    baptism = entry(admin(), "baptism", "1700-01-01")
+    for name in ["O’Neil", "Müller", "Muller", "Mueller", "ΠΑΠΑΔΟΠΟΥΛΟΣ", "IŞIK", "Ann  Quill"] {
+      _ = add_person(baptism, name)
+    }
+
+    expect searched("o'neil") == ["O’Neil"]
+    for typed in ["muller", "MÜLLER"] { expect searched(typed) == ["Müller", "Muller"] }
+    expect searched("παπαδόπουλος") == ["ΠΑΠΑΔΟΠΟΥΛΟΣ"]
+    for typed in ["işık", "isik"] { expect searched(typed) == ["IŞIK"] }
+    for typed in ["oneil", "Ann Quill"] { expect searched(typed).is_empty() }
+  })
+}
+
+test "suggestions and near misses that share a name come first, however it's typed" {
+  with_server(() => {
+    [in_1700, in_1702, in_1704] = [1700, 1702, 1704].map(
+      year => entry(admin(), "baptism", "{year}-01-01")
+    ) else panic("there are three")
+    pat = created(propose(admin(), [mention(admin(), in_1700, 0, "Pat O'Hara")], "Pat O'Hara"))
+    added = [
+      mention(admin(), in_1700, 0, "Ann Quill"),
+      mention(admin(), in_1700, 0, "Pat O’Hara"),
+      mention(admin(), in_1702, 0, "Ann Quill"),
+      mention(admin(), in_1704, 0, "Pát O’Hara"),
+    ]
+
+    expect suggested(admin(), pat) == [added[1], added[0]]
+    expect missed(admin(), pat) == [(added[3], 3), (added[2], 1)]
   })
 }

@@ -133,6 +133,13 @@ pub fn names(reply: Reply) -> List<Text> {
   List.filled_by(reply.int_at("items.size"), at => reply.text_at("items.{at}.name"))
 }
 
+// Returns the names that a search finds, which have to be the same in both lists.
+pub fn searched(typed: Str) -> List<Text> {
+  found = names(admin().get("/mentions?name={typed.percent_encode()}"))
+  expect names(admin().get("/individuals?name={typed.percent_encode()}")) == found
+  found
+}
+
 pub fn page(by: TestClient, census_id: Int, title: Str = "Folio 1") -> Int {
   created(by.post("/documents", page_body("Census {census_id}, {title}", census_id)))
 }

@@ -156,6 +156,14 @@ test "saved twins that differ in an apostrophe both stay, with whoever is in bot
   })
 }
 
+test "a search finds a saved name however it's typed, and shows it as it was" {
+  steps = database.Migrations.steps[..before_apostrophes]
+  test_db.run(main.main, steps, autostart: false, inserts: [twin_apostrophes], () => {
+    upgrade()
+    expect scenes.searched("zoe o'neil") == ["Zoë O’Neil"]
+  })
+}
+
 // ## Tokens
 
 const two_admins_tokens: Sql = """
