@@ -1,9 +1,13 @@
 // Which names count as the same, where one has to be unique, and among people's names.
 import keys
+import sql
 import tasks
-import server/db
+import server/db { Schema }
 import server/scenarios { Reply }
 import server/test_db
+import ./database
+import ./main
+import ./upgrades
 import ./scenes {
   admin, census_body, created, entry, entry_body, is_conflict, mention, missed, propose, searched,
   suggested, test_keys, with_server,
@@ -147,19 +151,51 @@ test "when three ways of typing a name are added at once, one is" {
 
 // ## People's names
 
-// Adds a mention and an individual of this name, and returns the individual's id.
-fn add_person(document_id: Int, name: Str) -> Int {
-  _ = mention(admin(), document_id, 0, name)
-  created(propose(admin(), [], name))
+const one_baptism: Sql = """
+  insert into document (kind, title, title_key, place, date, added_by)
+  values ('baptism', 'a', 'a', 'Alderby', '1700-01-01', 1)
+  """
+
+// Runs a scene in a study that has an individual and an unattached mention of each name, with the
+// ids from 1 up. If `are_old`, the version before this rule saved them.
+fn with_people(names: [Text], are_old: Bool, scene: fn()) {
+  steps = database.Migrations.steps[..upgrades.before_apostrophes]
+  test_db.run(main.main, steps, autostart: false, inserts: [one_baptism], () => {
+    if are_old {
+      save_with_old_keys(names)
+      upgrades.upgrade()
+    } else {
+      upgrades.upgrade()
+      for name in names {
+        _ = (mention(admin(), 1, 0, name), created(propose(admin(), [], name)))
+      }
+    }
+
+    scene()
+  })
+}
+
+fn save_with_old_keys(names: [Text]) {
+  old_keys = names.map(name => unicode.name_key(name))
+  with db.Pool = db.new_pool(), db.Db = test_db.of_scene() {
+    db.transaction(tx => {
+      tx.execute("""
+        insert into individual (name, name_key)
+        select * from unnest({names}::text[], {old_keys}::text[])
+        """)
+      tx.execute("""
+        insert into mention (document_id, name, name_key, age, age_margin, text, added_by)
+        select 1, name, name_key, 0, 0, '', 1 from individual order by id
+        """)
+    })
+  }
 }
 
 test "a search ignores case, accents and an apostrophe's shape, but not spacing or spelling" {
-  with_server(() => {
-    baptism = entry(admin(), "baptism", "1700-01-01")
-    for name in ["O’Neil", "Müller", "Muller", "Mueller", "ΠΑΠΑΔΟΠΟΥΛΟΣ", "IŞIK", "Ann  Quill"] {
-      _ = add_person(baptism, name)
-    }
-
+  names: List<Text> = [
+    "O’Neil", "Müller", "Muller", "Mueller", "ΠΑΠΑΔΟΠΟΥΛΟΣ", "IŞIK", "Ann  Quill",
+  ]
+  with_people(names, are_old: each(false, true), () => {
     expect searched("o'neil") == ["O’Neil"]
     for typed in ["muller", "MÜLLER"] { expect searched(typed) == ["Müller", "Muller"] }
     expect searched("παπαδόπουλος") == ["ΠΑΠΑΔΟΠΟΥΛΟΣ"]
@@ -183,5 +219,58 @@ test "suggestions and near misses that share a name come first, however it's typ
 
     expect suggested(admin(), pat) == [added[1], added[0]]
     expect missed(admin(), pat) == [(added[3], 3), (added[2], 1)]
+  })
+}
+
+// Each list has ways of typing one name, which isn't part of any other.
+const spellings: List<List<Text>> = [
+  ["O'Neil", "o‘neil", "O’NEIL", "OʼNéil"],
+  ["Oʻneil"],
+  ["ONeil"],
+  ["van 't Hof", "VAN ’T HOF"],
+  ["Müller", "Mu\u{308}ller", "MULLER", "\u{301} muller \u{301}"],
+  ["Mueller"],
+  ["Nguyễn", "NGUYE\u{302}\u{303}N", "nguyen"],
+  ["Işık", "IŞIK", "İŞİK", "isik"],
+  ["Παπαδόπουλος", "ΠΑΠΑΔΟΠΟΥΛΟΣ"],
+  ["Ἰῴδης", "ΙΩ\u{345}ΔΗΣ", "ιωδης"],
+  ["Ιωιδης", "ΙΩΪΔΗΣ"],
+  ["Ёлкин", "ЕЛКИН"],
+  ["Strauß", "STRAUSS"],
+  ["Ann Quill", " ann quill "],
+  ["Ann  Quill"],
+  ["Ann\u{a0}Quill"],
+
+  // A stroke isn't an accent, and nor is a mark of another script or the end of a syllable.
+  ["Løken", "LØKEN"],
+  ["Loken"],
+  ["なかた"],
+  ["なかだ", "なかた\u{3099}"],
+  ["이하"],
+  ["이한", "이\u{1112}\u{1161}\u{11ab}"],
+]
+
+test "one rule decides searches and the order of suggestions, whichever version saved the names" {
+  names = spellings.flat_map(same => copy same)
+  with_people(names, are_old: each(false, true), () => {
+    all = List.filled_by(names.size, at => at + 1)
+    for same in spellings {
+      for typed in same {
+        expect searched(typed) == same
+        expect suggested(admin(), (names.find(typed) else panic("it's one of them")) + 1)
+          == all.sorted_by(id => not same.has(names[id - 1]))
+      }
+    }
+  })
+}
+
+test "each mark from U+0300 to U+036F is ignored, and the characters beside them aren't" {
+  codes = List.filled_by(0x72, at => 0x2ff + at)
+  names = codes.map(code => "a{Char.of(u32(code)) else panic("it's a character")}z {code}")
+  with_people(names, are_old: each(false, true), () => {
+    for at, code in codes {
+      expect searched(names[at]) == [copy names[at]]
+      expect searched("az {code}").size == if 0x300 <= code <= 0x36f { 1 } else { 0 }
+    }
   })
 }

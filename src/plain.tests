@@ -44,10 +44,13 @@ pub data Ruled is Json { youngest: Int, oldest: Int }
 
 pub const as_written = Settings { margin: 0, rounded_down: false }
 
-pub table Name | text: Str {
-  ann          | "Ann Quill"
-  hannah       | "Hannah Quill"
-  john         | "John Quill"
+// Two people share a name if it reads the same, whatever its case, accents and apostrophes.
+pub table Name | text: Str | reads_as: Str {
+  ann          | "Ann Quill" | "ann quill"
+  accented_ann | "ÁNN Quıll" | "ann quill"
+  hannah       | "Hannah Quill" | "hannah quill"
+  john         | "John O'Quill" | "john o'quill"
+  curly_john   | "John O’Quill" | "john o'quill"
 }
 
 pub data Entry {
@@ -133,12 +136,15 @@ pub fn yardsticks() -> List<Entry> {
   List.filled_by(30, years => Entry { source: :late_baptism, age: Stated { years, margin: 0 } })
 }
 
+fn Entry.shares_a_name_with(self, evidence: [Entry]) -> Bool {
+  (evidence.map(seen => seen.name) + [Name.ann]).any(name => name.reads_as == @name.reads_as)
+}
+
 // Returns the ids of the `free` entries that should be suggested for an Ann Quill, best first.
 pub fn suggestions(evidence: [Entry], entries: [Entry], free: [Int]) -> List<Int> {
-  names = evidence.map(seen => seen.name) + [Name.ann]
   free
     .filter(at => is_possible(evidence + [entries[at]]))
-    .sorted_by(at => (not names.has(entries[at].name), entries[at].age is none, at))
+    .sorted_by(at => (not entries[at].shares_a_name_with(evidence), entries[at].age is none, at))
     .map(at => at + 1)
 }
 
@@ -150,7 +156,7 @@ pub fn near_misses(
   free: [Int],
   reach: Int,
 ) -> List<(Int, Int)> {
-  (names, theirs) = (evidence.map(seen => seen.name) + [Name.ann], birth_years(evidence))
+  theirs = birth_years(evidence)
   free
     .filter(at => broken_rules(evidence + [entries[at]]) == ["no_common_birth_year"])
     .map(at => {
@@ -159,7 +165,7 @@ pub fn near_misses(
       (at, distances.min() else panic("each allows some year"))
     })
     .filter(((_, years_out)) => years_out <= reach)
-    .sorted_by(((at, years_out)) => (not names.has(entries[at].name), years_out, at))
+    .sorted_by(((at, years_out)) => (not entries[at].shares_a_name_with(evidence), years_out, at))
     .map(((at, years_out)) => (at + 1, years_out))
 }
 

@@ -20,7 +20,7 @@ fn with_old_study(saved: [Sql], scene: fn()) {
 }
 
 // The server doesn't listen until its migrations have run.
-fn upgrade() {
+pub fn upgrade() {
   start([])
   wait_for(1m, () => anonymous().get("/healthz").end is :status(200))
 }
@@ -126,7 +126,7 @@ test "saved twins both stay, and each saved name is taken however it's spaced" {
 }
 
 // How many migrations there were while an apostrophe's shape counted.
-const before_apostrophes = 36
+pub const before_apostrophes = 36
 
 const twin_apostrophes: Sql = """
   insert into census (name, name_key, date) values
