@@ -36,6 +36,7 @@ The owner has decided the first twelve.
 - Every document has a full date. A census page takes its census's, and all the pages of a census count as that one census. Two censuses may share a night, and one person may be in both.
 - A census's name and a document's title are unique, ignoring case and space at either end, and counting any run of Unicode's white space as one space. The apostrophes ' (U+0027), ‘ (U+2018), ’ (U+2019) and ʼ (U+02BC) count as one character, but accents count. They're kept and shown as typed. Twins that an earlier version saved both stay, as two censuses or documents, and their name is taken until both are withdrawn.
 - A document from the day of a burial doesn't clash with it. A person may be baptised more than once.
+- A search by name and the order of suggestions and near misses compare people's names by the one rule in README.md. The iota under a Greek letter (U+0345) is an accent, so "ᾳ" is "α" and not "αι". A search for nothing but accents finds everyone.
 - Names and places never make a clash. Suggestions that share a name with the person or one of their mentions come first, and within each half, those with a stated age.
 - Suggestions each fit the person alone, and may clash with one another. They and near misses are ranked afresh for each page, so after changing a person, a ruling, or a census's settings or date, start from the first page again, or some may be skipped.
 - Nothing that's transcribed can be edited. To correct it, withdraw it and add it again. A mention can be withdrawn only while it's unattached, a document while it has no mentions, and a census while it has no pages.

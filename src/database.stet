@@ -5,7 +5,7 @@ import server/db_rules
 import server/idempotency_sql
 
 // A pattern for a run of Unicode's white space. What `\s` matches depends on the database's locale.
-// Migrations have this and the next three in them, so they can't be edited.
+// Migrations have this and the next four in them, so they can't be edited.
 const white_space: Sql = """
   '[' || chr(9) || '-' || chr(13) || ' ' || chr(133) || chr(160) || chr(5760) || chr(8192) || '-'
     || chr(8202) || chr(8232) || chr(8233) || chr(8239) || chr(8287) || chr(12288) || ']+'
@@ -21,6 +21,21 @@ pub const current_name_key: Sql =
 
 pub const current_title_key: Sql =
   "translate(regexp_replace(title_key, {white_space}, ' ', 'g'), {plain_apostrophes})"
+
+// A row's `fields.person_key`, made from its name and its earlier key, since SQL can't fold case.
+// - That key has an iota (953) for the accent 837 too, so each is put back as the name has it.
+// - The dotless i is 305. The last two letters have accents that Postgres is too old to know of.
+const person_key: Sql = """
+  (select regexp_replace(normalize(bare, nfc), '^' || {white_space} || '|' || {white_space} || '$', '', 'g')
+  from regexp_replace(normalize(name, nfd), '[^' || chr(953) || chr(921) || chr(837) || ']', '', 'g') iotas,
+    lateral (
+      select string_agg(part || translate(substr(iotas, n::int, 1), chr(921), chr(953)), '' order by n) as folded
+      from unnest(string_to_array(normalize(name_key, nfd), chr(953))) with ordinality parts (part, n)) joined,
+    regexp_replace(folded, '[' || chr(768) || '-' || chr(879) || ']', '', 'g') unaccented,
+    translate(
+      translate(unaccented, {plain_apostrophes}),
+      chr(305) || chr(67017) || chr(67044), 'i' || chr(67026) || chr(67034)) bare)
+  """
 
 pub type Migrations {}
 
@@ -338,5 +353,17 @@ pub Migrations is db.Schema {
       "unindex_oddly_spaced_documents",
       "drop index concurrently if exists document_oddly_spaced",
     ),
+
+    // A key that's all ASCII is already right. An earlier version would miss the names whose keys
+    // have changed, and save more with old ones, so it mustn't start.
+    db_rules.drop("mention_is_final"),
+    db.step(
+      "rekey_people",
+      """
+        update mention set name_key = {person_key} where octet_length(name_key) > length(name_key);
+        update individual set name_key = {person_key} where octet_length(name_key) > length(name_key)
+        """,
+    ).block_rollback(),
+    db_rules.on_update("mention_is_final_once_rekeyed", "mention", "false"),
   ]
 }

@@ -18,6 +18,17 @@ pub fn unique_key(name: Str) -> Text {
   unicode.words(with_plain_apostrophes(unicode.name_key(name))).join(" ")
 }
 
+// What a person's name is searched for and compared by. It ignores case, accents, an apostrophe's
+// shape and the dot of an i. Accents go first, since folding the case turns U+0345 into a letter.
+pub fn person_key(name: Str) -> Text {
+  var bare = ""
+  for character in unicode.nfd(name).chars {
+    if character is not '\u{300}'..='\u{36f}' { bare.push_char(character) }
+  }
+
+  with_plain_apostrophes(unicode.name_key(bare)).replace("ı", "i")
+}
+
 fn with_plain_apostrophes(text: Str) -> Text {
   text.replace("\u{2018}", "'").replace("\u{2019}", "'").replace("\u{2bc}", "'")
 }

@@ -274,3 +274,29 @@ test "each mark from U+0300 to U+036F is ignored, and the characters beside them
     }
   })
 }
+
+// The upgrade has the rule in SQL, whose Unicode is Postgres's own.
+test "an upgrade gives each character that has a case or parts the key that it would get now" {
+  var names = List<Text>()
+  for code in 0x80..0x30000 {
+    character = "{Char.of(u32(code)) else continue}"
+    if unicode.nfd(character) == character
+        and unicode.upper(character) == character
+        and unicode.name_key(character) == character {
+      continue
+    }
+
+    // It's enough to try one of Korean's 11,172 syllables in each hundred.
+    if code is not 0xac00..=0xd7a3 or code % 100 == 0 { names.push("{character}ι{character}") }
+  }
+
+  with_people(names, are_old: true, () => {
+    saved = test_db.rows(
+      "select name, name_key from mention union all select name, name_key from individual"
+    )
+    expect saved.size == 2 * names.size
+    for row in saved {
+      expect row[1] == some(person_key(row[0] else panic("it has a name")))
+    }
+  })
+}

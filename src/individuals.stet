@@ -3,7 +3,6 @@ import error
 import format
 import json { Json }
 import sql { Row }
-import unicode
 import server/db { Page, Tx }
 import server/http { Created, SignedIn }
 import server/row
@@ -53,7 +52,7 @@ data Filter is http.Query { name: Name? = none }
 fn list_individuals(_: SignedIn<Text>, filter: Filter, paging: Paging) -> Page<Individual> {
   var rows = access.individuals().where("merged_into is null")
   if filter.name is some(name) {
-    rows = rows.where("strpos(name_key, {unicode.name_key(name)}) > 0")
+    rows = rows.where("strpos(name_key, {fields.person_key(name)}) > 0")
   }
 
   db.page<Individual>(rows, "id", paging.page())
@@ -149,7 +148,7 @@ fn add_individual(researcher: Researcher, edit tx: Tx, new: NewIndividual) -> Cr
   joining = new.mention_ids.map(mention_id => mentions.find(edit tx, mention_id))
   individual = row.required(tx.execute_one<Individual>("""
     insert into {access.individuals_to_change(researcher)} (name, name_key)
-    values ({new.name}, {unicode.name_key(new.name)}) returning *
+    values ({new.name}, {fields.person_key(new.name)}) returning *
     """))
   attachments.add(edit tx, researcher, individual.id.value, joining)
   Created(individual.with_evidence(edit tx))

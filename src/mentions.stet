@@ -2,7 +2,6 @@
 import error
 import json { Json }
 import sql { Row }
-import unicode
 import server/db { Page, Tx }
 import server/http { Created, SignedIn }
 import server/row
@@ -220,7 +219,7 @@ fn list_mentions(_: SignedIn<Text>, filter: Filter, paging: Paging) -> Page<View
 
   if filter.document_id is some(document_id) { rows = rows.where("id = {document_id}") }
   if filter.name is some(name) {
-    rows = rows.where("strpos(name_key, {unicode.name_key(name)}) > 0")
+    rows = rows.where("strpos(name_key, {fields.person_key(name)}) > 0")
   }
 
   page = db.page<Mention>(rows, "mention_id", paging.page())
@@ -245,7 +244,7 @@ fn transcribe(caller: SignedIn<Text>, edit tx: Tx, id: Int, new: Transcription) 
   mention_id = row.required(tx.execute_one<Int>("""
     insert into {access.own_mentions(caller)}
       (document_id, name, name_key, age, age_margin, text, added_by)
-    values ({document.id}, {new.name}, {unicode.name_key(new.name)}, {new.age}, {new.age_margin},
+    values ({document.id}, {new.name}, {fields.person_key(new.name)}, {new.age}, {new.age_margin},
       {new.text}, {access.account_id(caller)})
     returning id
     """))
