@@ -570,6 +570,11 @@ fn set_up(name: Str) -> Customer {
   _ = page(rhys, census_id, "{name} senior's spare")
   burial =
     created(vera.post("/documents", scenes.entry_body("burial", "{name}'s burial", "1860-05-01")))
+
+  // The volunteer mustn't withdraw these two. They come first, since the test only tries a few
+  // mentions, and stops at one that she may withdraw.
+  _ = mention(rhys, burial, name: "{name} senior")
+  _ = scenes.rule(rhys, mention(vera, burial, name: name), 20, 30, name)
   found = [folio, burial, burial, folio].map(document_id => mention(vera, document_id, name: name))
 
   (ann, anne) = (individual(rhys, found[..1]), individual(rhys, found[1..2]))
@@ -582,7 +587,6 @@ fn set_up(name: Str) -> Customer {
   apart = List.filled_by(4, _ => individual(rhys, []))
   _ = merge(rhys, apart[0], apart[1])
   _ = vera.delete("/mentions/{mention(vera, burial)}")
-  _ = mention(rhys, burial, name: "{name} senior")
   vera_id = vera.get("/mentions/{found[0]}").int_at("added_by")
 
   // These end up unattached, so the test can copy the request that grouped them.
@@ -593,7 +597,6 @@ fn set_up(name: Str) -> Customer {
   entries = "/mentions/{found[0]}/rulings"
   _ = scenes.rule(rhys, found[0], 20, 30, name)
   _ = scenes.lift(rhys, found[0])
-  _ = scenes.rule(rhys, mention(vera, burial, name: name), 20, 30, name)
   _ = rhys.post(entries, `{"lift":false,"youngest":20,"oldest":40,"reason":"A slip"}`)
 
   // It can't make up a cursor.

@@ -1,6 +1,7 @@
 import keys
 import tasks
 import server/scenarios
+import server/test_db
 import ./scenes {
   attach, census, created, entry, individual, is_conflict, mention, page, researcher, test_keys,
   volunteer, with_server,
@@ -86,6 +87,25 @@ test "a volunteer withdraws only their own work, and a researcher anyone's" {
         expect by.delete(path).status() == 404
       }
     }
+  })
+}
+
+test "a volunteer's refused withdrawal leaves the mention and its entries" {
+  with_server(() => {
+    (vera, viktor, rhys) = (volunteer(), volunteer("viktor"), researcher())
+    burial = entry(vera, "burial", "1860-05-01")
+    (own, others, ruled_on) =
+      (mention(vera, burial), mention(viktor, burial), mention(vera, burial))
+    expect scenes.rule(rhys, ruled_on, 57, 62).status() == 201
+
+    before = test_db.read_rows()
+    for id in [others, ruled_on] {
+      expect vera.delete("/mentions/{id}").status() == 403 and test_db.read_rows() == before
+    }
+
+    expect vera.delete("/mentions/{own}").status() == 204
+    expect scenes.ids(vera.get("/mentions"), "items") == [others, ruled_on]
+    expect vera.get("/mentions/{ruled_on}/rulings").int_at("items.size") == 1
   })
 }
 

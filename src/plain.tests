@@ -45,9 +45,9 @@ pub data Ruled is Json { youngest: Int, oldest: Int }
 pub const as_written = Settings { margin: 0, rounded_down: false }
 
 // Two people share a name if it reads the same, whatever its case, accents and apostrophes.
-pub table Name | text: Str | reads_as: Str {
-  ann          | "Ann Quill" | "ann quill"
-  accented_ann | "ÁNN Quıll" | "ann quill"
+pub table Name | text: Str      | reads_as: Str {
+  ann          | "Ann Quill"    | "ann quill"
+  accented_ann | "ÁNN Quıll"    | "ann quill"
   hannah       | "Hannah Quill" | "hannah quill"
   john         | "John O'Quill" | "john o'quill"
   curly_john   | "John O’Quill" | "john o'quill"
