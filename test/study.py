@@ -128,6 +128,19 @@ def test_correcting_races():
         assert sorted(statuses) == [200, 409], statuses
 
 
+def test_misdating_races():
+    """A mention fits someone only at its census's old date, which is corrected as it's attached."""
+    baptism = add("/documents", kind="baptism", date="1820-09-10", title="Infants", place="Alderby")
+    for turn in range(40):
+        page = census_page(f"Moved {turn}", f"Moved {turn}")
+        date = f"/censuses/{call('GET', f'/documents/{page}')[1]['census_id']}/date"
+        baptised = add(f"/documents/{baptism}/mentions", name="Ann Quill", age=0)
+        ann = add("/individuals", name="Ann Quill", mention_ids=[baptised])
+        counted = add(f"/documents/{page}/mentions", name="Ann Quill", age=30)
+        statuses = at_once(attaching(ann, counted), ("PUT", date, {"date": "1861-03-30"}))
+        assert sorted(statuses) == [200, 409], statuses
+
+
 def test_largest():
     # Each of these characters takes four bytes, and twelve once it's normalized for comparing.
     def longest(size, start=0):
@@ -182,6 +195,7 @@ try:
     test_races()
     test_weighing_races()
     test_correcting_races()
+    test_misdating_races()
     test_largest()
 finally:
     for server in servers:
