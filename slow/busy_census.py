@@ -69,3 +69,6 @@ with copies():
     writers = [transcribing(baptism), transcribing(1), grouping]
     for margin, writer in enumerate(writers, 5):
         change_while_busy(changes(1, margin), [writer], pause=2)
+
+    # A writer gets a turn between changes, so it needn't wait for the whole of a run of them.
+    change_while_busy([one for census in range(2, 7) for one in changes(census, 5)], writers * 6, pause=0.1)

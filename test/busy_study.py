@@ -4,6 +4,7 @@
 A trigger makes a small census as slow to change as a large one. slow/busy_census.py has a real one.
 """
 import contextlib
+import itertools
 import json
 import os
 import subprocess
@@ -116,14 +117,36 @@ def main():
     def transcribing(copy):
         add(f"/documents/{baptism}/mentions", copy, name="Ann Quill", age=3)
 
+    def every_kind(copy):
+        """Makes each kind of write to the study, most of them in the census that's being changed."""
+        title = f"Folio {next(numbers)}"
+        folio = add("/documents", copy, kind="census", census_id=census, title=title, place="Alderby")
+        counted = add(f"/documents/{folio}/mentions", copy, name="Ann Quill", age=20)
+        add(f"/mentions/{counted}/rulings", copy, youngest=20, oldest=24, reason="A slip")
+        ann, anne = (add("/individuals", copy, name="Ann Quill") for _ in range(2))
+        call("PUT", f"/individuals/{anne}/mentions/{counted}", copy)
+        call("POST", f"/individuals/{ann}/merge", copy, {"absorb": anne})
+        call("DELETE", f"/individuals/{ann}/mentions/{counted}", copy)
+        spare = add("/censuses", copy, name=title, date="1851-03-30")
+        for path in [f"/mentions/{counted}", f"/documents/{folio}", f"/censuses/{spare}"]:
+            call("DELETE", path, copy)
+
     def changes(margin, day):
         return [
             (f"/censuses/{census}/ages", {"margin": margin, "rounded_down": True}),
             (f"/censuses/{census}/date", {"date": f"1841-06-{day:02}"}),
         ]
 
+    # Quick changes that never let up mustn't shut the others out either.
+    numbers = itertools.count(2)
+    change_while_busy([one for turn in range(50) for one in changes(turn, 1 + turn % 2)], [every_kind] * 2, pause=0)
+
     sql(SLOW_CHANGES)
     change_while_busy(changes(5, 7), [transcribing], pause=2)
+    change_while_busy(changes(6, 8), [every_kind] * 2, pause=0)
+
+    # Each copy has more writers waiting than it has connections.
+    change_while_busy(changes(7, 9), [transcribing] * 40, pause=0.2)
 
 
 if __name__ == "__main__":
