@@ -18,6 +18,7 @@
 12. Correcting a census's date changes no mention's name, age, margin, text or individual, no ruling's entry, and no date outside that census.
 13. A write that's sent again under the same key is done once, on every route.
 14. Every name and title is kept and shown exactly as it was typed, and a saved study opens with every grouping and birth range as it was.
+15. A change to a census's settings or date doesn't fail because others are writing. Their writes wait and then succeed, and readers don't wait. README.md gives the size and load that this holds for.
 
 ## Other rules
 The owner has decided the first twelve.

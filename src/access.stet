@@ -1,14 +1,17 @@
 // Who is calling, and which tables they may change. Everyone with an account reads the whole study.
-// A statement takes each table from one of these functions, so a handler can't skip the role.
+// A statement takes each table from one of these functions, so a handler can't skip the role. Nor
+// can it skip its turn, which each caller who may change the study takes as they're admitted.
 
 import json { Json }
 import keys
 import sql { Row }
 import server/auth
+import server/db { Tx }
 import server/http { SignedIn, Staff }
 import server/row_ids { Id }
 import server/tables
 import server/verbs
+import ./turns
 
 // ## Callers
 
@@ -17,14 +20,41 @@ pub type Role = volunteer | researcher | admin
 pub Role is Json
 pub Role is Row
 
-// A researcher or an admin.
+// A researcher or an admin, who has the study to themselves.
 pub check Researcher { pub account_id: Int }
 
 pub Researcher is verbs.Caller<Text> {
   checks = ["researcher"]
   role = Int(Role.researcher)
-  fn admit(take by: SignedIn<Text>, _given: (), edit _tx: verbs.NoDatabase) -> Researcher {
+  never_refuses = true
+  fn admit(take by: SignedIn<Text>, _given: (), edit tx: Tx) -> Researcher {
+    turns.take_alone(edit tx)
     Researcher { account_id: account_id(by) }
+  }
+}
+
+// Anyone who's signed in, to withdraw a document or a mention. They have the study to themselves.
+pub check Withdrawer { pub account_id: Int, is_researcher: Bool }
+
+pub Withdrawer is verbs.Caller<Text> {
+  checks = []
+  never_refuses = true
+  fn admit(take by: SignedIn<Text>, _given: (), edit tx: Tx) -> Withdrawer {
+    turns.take_alone(edit tx)
+    Withdrawer { account_id: account_id(by), is_researcher: by.role >= Int(Role.researcher) }
+  }
+}
+
+// Anyone who's signed in, to add a document or a mention. They share their turn, since all that two
+// of them can clash over is a title, which has a unique key.
+pub check Transcriber { pub account_id: Int }
+
+pub Transcriber is verbs.Caller<Text> {
+  checks = []
+  never_refuses = true
+  fn admit(take by: SignedIn<Text>, _given: (), edit tx: Tx) -> Transcriber {
+    turns.share(edit tx)
+    Transcriber { account_id: account_id(by) }
   }
 }
 
@@ -50,11 +80,9 @@ pub fn sign_in(request: http.SignInRequest, admin_token: keys.Key) -> auth.SignI
   })
 }
 
-pub fn account_id(caller: SignedIn<Text>) -> Int {
+fn account_id(caller: SignedIn<Text>) -> Int {
   caller.id.to_int() else panic("sign_in gives an account's number as its id")
 }
-
-fn is_researcher(caller: SignedIn<Text>) -> Bool { caller.role >= Int(Role.researcher) }
 
 // ## Tables
 
@@ -91,13 +119,14 @@ pub Documents is row_ids.Table {
 
 pub fn documents() -> sql.Rows<Documents> { Documents.rows().read_only() }
 
-pub fn own_documents(caller: SignedIn<Text>) -> sql.Writable<Documents, sql.Everyone> {
-  Documents.rows().restrict_to("added_by = {account_id(caller)}")
+pub fn own_documents(caller: Transcriber) -> sql.Writable<Documents, sql.Everyone> {
+  Documents.rows().restrict_to("added_by = {caller.account_id}")
 }
 
 // A volunteer may withdraw their own documents and mentions, and a researcher anyone's.
-pub fn documents_to_withdraw(caller: SignedIn<Text>) -> sql.Writable<Documents, sql.Everyone> {
-  if is_researcher(caller) { Documents.rows() } else { own_documents(caller) }
+pub fn documents_to_withdraw(caller: Withdrawer) -> sql.Writable<Documents, sql.Everyone> {
+  if caller.is_researcher { return Documents.rows() }
+  Documents.rows().restrict_to("added_by = {caller.account_id}")
 }
 
 pub type Mentions {}
@@ -110,14 +139,15 @@ pub Mentions is row_ids.Table {
 
 pub fn mentions() -> sql.Rows<Mentions> { Mentions.rows().read_only() }
 
-pub fn own_mentions(caller: SignedIn<Text>) -> sql.Writable<Mentions, sql.Everyone> {
-  Mentions.rows().restrict_to("added_by = {account_id(caller)}")
+pub fn own_mentions(caller: Transcriber) -> sql.Writable<Mentions, sql.Everyone> {
+  Mentions.rows().restrict_to("added_by = {caller.account_id}")
 }
 
 // A mention's entries go with it, so a volunteer can't withdraw one that has any.
-pub fn mentions_to_withdraw(caller: SignedIn<Text>) -> sql.Writable<Mentions, sql.Everyone> {
-  if is_researcher(caller) { return Mentions.rows() }
-  own_mentions(caller)
+pub fn mentions_to_withdraw(caller: Withdrawer) -> sql.Writable<Mentions, sql.Everyone> {
+  if caller.is_researcher { return Mentions.rows() }
+  Mentions.rows()
+    .restrict_to("added_by = {caller.account_id}")
     .where("not exists (select 1 from {rulings()} r where r.mention_id = mention.id)")
 }
 

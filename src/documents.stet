@@ -7,7 +7,7 @@ import server/db { Page, Tx }
 import server/http { Created, SignedIn }
 import server/row_ids { Id }
 import server/verbs { Verbs }
-import ./access { Documents }
+import ./access { Documents, Transcriber, Withdrawer }
 import ./censuses { Census }
 import ./database { current_title_key }
 import ./fields { Name, Paging, RecordDate }
@@ -63,7 +63,7 @@ NewDocument is Json { tag = :member("kind") }
 data CensusPage { title: Name, place: Name, census_id: Int }
 data RegisterEntry { title: Name, place: Name, date: RecordDate }
 
-fn add_document(caller: SignedIn<Text>, edit tx: Tx, new: NewDocument) -> Created<Document> {
+fn add_document(caller: Transcriber, edit tx: Tx, new: NewDocument) -> Created<Document> {
   (kind, entry, census_id): (Kind, RegisterEntry, Int?) = match new {
     :census(page) => (:census, dated(edit tx, page), page.census_id)
     :baptism(entry) => (:baptism, entry, none)
@@ -79,7 +79,7 @@ fn add_document(caller: SignedIn<Text>, edit tx: Tx, new: NewDocument) -> Create
       insert into {access.own_documents(caller)}
         (kind, title, title_key, place, date, census_id, added_by)
       select {kind}, {entry.title}, {key}, {entry.place}, {entry.date}::date,
-        {census_id}, {access.account_id(caller)}
+        {census_id}, {caller.account_id}
       where not exists (
         select 1 from {access.documents()} twin
         where title_key <> {current_title_key} and {current_title_key} = {key})
@@ -95,7 +95,7 @@ fn dated(edit tx: Tx, page: CensusPage) -> RegisterEntry {
   RegisterEntry { title: page.title, place: page.place, date: census.date }
 }
 
-fn withdraw_document(caller: SignedIn<Text>, edit tx: Tx, id: Int) {
+fn withdraw_document(caller: Withdrawer, edit tx: Tx, id: Int) {
   _ = error.found(tx.find<Document>(access.documents(), id))
   if tx.one<Int>("select id from {access.mentions()} where document_id = {id} limit 1")
       is not none {

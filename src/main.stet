@@ -18,6 +18,7 @@ import ./documents
 import ./individuals
 import ./mentions
 import ./rulings
+import ./turns
 import ./upgrades
 
 // Whose a mention is changes in just these three ways, whatever routes are added.
@@ -52,9 +53,8 @@ pub fn main() {
   // Check the settings first, since a migration can't be undone.
   http_config.validate(host)
 
-  // Transactions behave as if they ran one at a time, across all copies of the server. So what a
-  // handler has checked is still true when it commits.
-  var opened = db.open_from_settings(db.all_serializable())
+  // Each statement sees all that was saved while its transaction waited for its turn (turns.stet).
+  var opened = db.open_from_settings(db.all_read_committed())
   opened.migrate<database.Migrations>() catch e {
     with Db = opened { fail upgrades.explain(e) }
   }
@@ -70,6 +70,7 @@ pub fn main() {
         request => access.sign_in(request, admin_token),
         contradictions.respond,
         add_routes,
+        order: turns.WritesQueue { max_body: http_config.max_body },
       )
     }
   })

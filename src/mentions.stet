@@ -7,7 +7,7 @@ import server/http { Created, SignedIn }
 import server/row
 import server/row_ids { Id }
 import server/verbs { Verbs }
-import ./access { Mentions }
+import ./access { Mentions, Transcriber, Withdrawer }
 import ./documents { Document }
 import ./fields { Name, Paging }
 import ./rulings { LatestEntry, Ruling }
@@ -237,7 +237,7 @@ data Transcription is Json {
   text: Wording = "",
 }
 
-fn transcribe(caller: SignedIn<Text>, edit tx: Tx, id: Int, new: Transcription) -> Created<View> {
+fn transcribe(caller: Transcriber, edit tx: Tx, id: Int, new: Transcription) -> Created<View> {
   document = error.found(tx.find<Document>(access.documents(), id))
   error.check(new.age is not none or new.age_margin == 0, "An age_margin needs an age.")
 
@@ -245,20 +245,20 @@ fn transcribe(caller: SignedIn<Text>, edit tx: Tx, id: Int, new: Transcription) 
     insert into {access.own_mentions(caller)}
       (document_id, name, name_key, age, age_margin, text, added_by)
     values ({document.id}, {new.name}, {fields.person_key(new.name)}, {new.age}, {new.age_margin},
-      {new.text}, {access.account_id(caller)})
+      {new.text}, {caller.account_id})
     returning id
     """))
   Created(find(edit tx, mention_id).view())
 }
 
 // A transcription is never edited. To correct one, withdraw it and transcribe it again.
-fn withdraw_mention(caller: SignedIn<Text>, edit tx: Tx, id: Int) {
+fn withdraw_mention(caller: Withdrawer, edit tx: Tx, id: Int) {
   mention = find(edit tx, id)
   mention.check_unattached()
   deleted =
     tx.execute_and_count("delete from {access.mentions_to_withdraw(caller)} where id = {id}")
   if deleted > 0 { return }
-  if mention.added_by == access.account_id(caller) {
+  if mention.added_by == caller.account_id {
     fail error.forbidden("Only a researcher can withdraw a mention that has been ruled on.")
   }
 
