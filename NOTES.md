@@ -1,7 +1,7 @@
 # Notes
 
 ## Open questions about the spec
-- **What if a census's corrected date would leave someone no birth year, or alive after their burial?** The ticket takes any date and keeps each mention with its individual, but rules 4 and 5 outrank it. So that correction changes nothing, and gets 409 `would_contradict` with the people's ids, as a census's settings do. A researcher then detaches the mentions that don't belong, and sends it again. If two censuses are out by the same years, those who are in both may have to be detached from one until both are corrected.
+- **Is the iota under a Greek letter (U+0345) an accent or a matter of case?** It's among the ticket's accents, but ignoring case used to make it the letter ι. It's now an accent, so "ᾳ" matches "α", and no longer "αι".
 
 ## Rules that must always hold
 1. A mention belongs to at most one individual, and only a merge moves it straight to another.
@@ -21,7 +21,12 @@
 15. A change to a census's settings or date doesn't fail because others are writing. Their writes wait and then succeed, and readers don't wait. README.md gives the size and load that this holds for.
 
 ## Other rules
-The owner has decided the first twelve.
+The owner has decided the first seventeen.
+- A corrected date that would leave someone no birth year, or alive after their burial, changes nothing. It gets 409 `would_contradict` with the lowest 50 of their ids. If two censuses are out by the same years, those who are in both may have to be detached from one until both are corrected.
+- An individual can't be renamed or withdrawn, only merged into another, and a search doesn't find the name that was absorbed.
+- No route lists the accounts.
+- Nothing stops a copy of an earlier version that's left running through an upgrade.
+- Changing ADMIN_TOKEN ends no other account's token. After a leak, also replace the token of any account that was added or given one since.
 - Relatives aren't mentions. A mention is of the person who was counted, baptised or buried, and the others go in its `text`.
 - A stated age is exact, unless the volunteer gives it a margin, or a researcher weighs it by its census's settings or a ruling. Ages are compared by year, so one person may be 40 in March 1851 and 39 that December.
 - A burial's age is as of the burial, and so is the limit of 125. So someone baptised at birth on 31 December 1820, who died on 30 December 1860 and was buried "aged 39" on 2 January, is refused unless that age has a margin or a ruling.
@@ -37,7 +42,7 @@ The owner has decided the first twelve.
 - Every document has a full date. A census page takes its census's, and all the pages of a census count as that one census. Two censuses may share a night, and one person may be in both.
 - A census's name and a document's title are unique, ignoring case and space at either end, and counting any run of Unicode's white space as one space. The apostrophes ' (U+0027), ‘ (U+2018), ’ (U+2019) and ʼ (U+02BC) count as one character, but accents count. They're kept and shown as typed. Twins that an earlier version saved both stay, as two censuses or documents, and their name is taken until both are withdrawn.
 - A document from the day of a burial doesn't clash with it. A person may be baptised more than once.
-- A search by name and the order of suggestions and near misses compare people's names by the one rule in README.md. The iota under a Greek letter (U+0345) is an accent, so "ᾳ" is "α" and not "αι". A search for nothing but accents finds everyone.
+- Accents are ignored in a search by name, so a search for nothing but accents finds everyone.
 - Names and places never make a clash. Suggestions that share a name with the person or one of their mentions come first, and within each half, those with a stated age.
 - Suggestions each fit the person alone, and may clash with one another. They and near misses are ranked afresh for each page, so after changing a person, a ruling, or a census's settings or date, start from the first page again, or some may be skipped.
 - Nothing that's transcribed can be edited. To correct it, withdraw it and add it again. A mention can be withdrawn only while it's unattached, a document while it has no mentions, and a census while it has no pages.
@@ -49,4 +54,3 @@ The owner has decided the first twelve.
 - To move a mention, detach it first. An individual may have no mentions.
 - The survivor of a merge keeps their name. The other's page redirects to theirs with 308, keeping its query, and a change to the other gets 409. To undo a merge, detach the mentions and make a new individual.
 - An individual has at most 200 mentions. A name, title or place has at most 200 characters, a mention's text 2,000, and an age or its margin is at most 200.
-- Changing ADMIN_TOKEN ends no other account's token. After a leak, also replace the token of any account that was added or given one since.
