@@ -201,8 +201,7 @@ pub Migrations is db.Schema {
     db_rules.drop("has_a_birth_year"),
 
     // The first release's keys kept the space between words. They stay as they are, since some may
-    // be twins, and these indexes find them by `fields.unique_key`. No new row is in either index,
-    // so two that are added at once don't conflict over their searches.
+    // be twins, and these indexes find them by `fields.unique_key`. No new row is in either index.
     db.step(
       "index_oddly_spaced_censuses",
       """
