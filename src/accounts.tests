@@ -1,7 +1,7 @@
 import codec
 import keys
 import tasks
-import server/scenarios { anonymous, start }
+import server/scenarios { anonymous, kill, start, start_command }
 import server/test_db
 import server/two_worlds
 import ./scenes {
@@ -20,6 +20,28 @@ test "only admins hand out tokens, and a new token ends the last one" {
     expect anonymous().post("/accounts/2/token", "").status() == 401
     expect admin().post("/accounts/2/token", "").status() == 201
     expect rhys.post("/censuses", census_body("Eastmarch 1851", "1851-03-30")).status() == 401
+  })
+}
+
+test "a token needs an account, and an account needs a known role" {
+  with_server(() => {
+    expect admin().post("/accounts/99/token", "").status() == 404
+    refused = admin().post("/accounts", `{"name":"olga","role":"owner"}`)
+    expect refused.status() == 400 and refused.text_at("field") == "role"
+  })
+}
+
+test "the service doesn't start without an ADMIN_TOKEN of 16 bytes" {
+  with_server(() => {
+    kill()
+    _ = Keys.known.swap_remove("ADMIN_TOKEN")
+    if each(false, true) { Keys.put("ADMIN_TOKEN", "x".repeat(15)) }
+    server = start_command("")
+    expect server.wait_for_exit(10s) == 2 and server.stderr().contains("ADMIN_TOKEN")
+
+    Keys.put("ADMIN_TOKEN", "x".repeat(16))
+    start([])
+    expect signs_in("x".repeat(16))
   })
 }
 

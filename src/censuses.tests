@@ -31,7 +31,10 @@ test "a census's name isn't made new by the space between its words" {
       expect is_conflict(rhys.post("/censuses", census_body(twin, "1851-03-30")), "name_taken")
     }
 
-    expect rhys.post("/censuses", census_body("East1851", "1851-03-30")).status() == 201
+    // A zero-width space isn't white space.
+    for name in ["East1851", "East\u{200b} 1851"] {
+      expect rhys.post("/censuses", census_body(name, "1851-03-30")).status() == 201
+    }
   })
 }
 

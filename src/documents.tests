@@ -36,6 +36,15 @@ test "a baptism or a burial has its own date, and a title that no other document
   })
 }
 
+test "dates are Gregorian, so 1600 has a leap day and 1700 doesn't" {
+  with_server(() => {
+    vera = volunteer()
+    for (date, status) in [("1700-02-29", 400), ("1600-02-29", 201)] {
+      expect vera.post("/documents", entry_body("baptism", date, date)).status() == status
+    }
+  })
+}
+
 test "a title is shown as it was spaced, and compared as if by single spaces" {
   with_server(() => {
     vera = volunteer()

@@ -204,6 +204,17 @@ test "a search ignores case, accents and an apostrophe's shape, but not spacing 
   })
 }
 
+test "the iota under a letter is an accent, and a search for nothing but accents finds everyone" {
+  names: List<Text> = ["xᾳz", "xαz", "xαιz"]
+  with_people(names, are_old: each(false, true), () => {
+    expect searched("xᾳz") == ["xᾳz", "xαz"]
+    expect searched("\u{301}") == names
+    for list in ["/individuals", "/mentions"] {
+      expect admin().get("{list}?name=%20").status() == 400
+    }
+  })
+}
+
 test "suggestions and near misses that share a name come first, however it's typed" {
   with_server(() => {
     [in_1700, in_1702, in_1704] = [1700, 1702, 1704].map(

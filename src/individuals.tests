@@ -54,6 +54,13 @@ test "only researchers group, and only what exists" {
   })
 }
 
+test "a new individual can't be sent more than 200 mentions" {
+  with_server(() => {
+    refused = propose(researcher(), List.filled_by(201, at => at + 1))
+    expect refused.status() == 400 and refused.text_at("field") == "mention_ids"
+  })
+}
+
 test "a refused grouping leaves nothing behind" {
   with_server(() => {
     rhys = researcher()
@@ -179,6 +186,17 @@ test "a merge gathers both people's mentions, and changes no transcription" {
     expect ids(merged, "mentions") == [counted, buried] and range_in(merged) == (1820, 1820)
     expect test_db.rows(transcriptions) == before
     expect ids(vera.get("/individuals"), "items") == [ann]
+  })
+}
+
+test "the survivor of a merge keeps their name, and the other's is no longer found" {
+  with_server(() => {
+    rhys = researcher()
+    baptised = mention(rhys, entry(rhys, "baptism", "1820-09-10"))
+    (ann, nan) = (individual(rhys, []), scenes.created(propose(rhys, [baptised], "Nan Twill")))
+    expect merge(rhys, ann, nan).text_at("name") == "Ann Quill"
+    expect ids(rhys.get("/individuals?name=twill"), "items").is_empty()
+    for id in [baptised, 99] { expect is_conflict(detach(rhys, nan, id), "merged") }
   })
 }
 

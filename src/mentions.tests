@@ -49,6 +49,25 @@ test "a mention needs a document, a name and a possible age" {
   })
 }
 
+test "a mention's name may have 200 characters, and its text 2,000" {
+  with_server(() => {
+    vera = volunteer()
+    path = "/documents/{entry(vera, "baptism", "1820-01-01")}/mentions"
+    for (name, text, status) in [(200, 0, 201), (201, 0, 400), (1, 2000, 201), (1, 2001, 400)] {
+      body = json.object().put("name", "é".repeat(name)).put("text", "é".repeat(text))
+      expect vera.post(path, body.finish()).status() == status
+    }
+  })
+}
+
+test "a list's limit is from 1 to 100" {
+  with_server(() => {
+    vera = volunteer()
+    expect [0, 1, 100, 101].map(limit => vera.get("/mentions?limit={limit}").status())
+      == [400, 200, 200, 400]
+  })
+}
+
 test "mentions are found by their document, or by part of a name" {
   with_server(() => {
     vera = volunteer()
@@ -71,6 +90,19 @@ test "a retry doesn't transcribe twice, even if a reply is lost" {
     _ = simulate(only: [:lost_reply], () => retrying.post(path, `{"name":"Ann Quill"}`))
     expect retrying.post(path, `{"name":"Ann Quill"}`).status() == 201
     expect vera.get("/mentions").int_at("items.size") == 1
+  })
+}
+
+test "an idempotency key is for one request from one account" {
+  with_server(() => {
+    (vera, viktor) = (volunteer(), volunteer("viktor"))
+    baptism = entry(vera, "baptism", "1820-01-01")
+    keyed = [vera, viktor].map(by => by.with_header("idempotency-key", "k"))
+    first = mention(keyed[0], baptism)
+    another = keyed[0].post("/documents/{baptism}/mentions", `{"name":"John Quill"}`)
+    expect is_conflict(another, "key_reused")
+    expect mention(keyed[1], baptism) != first
+    expect is_conflict(viktor.delete("/documents/{baptism}"), "in_use")
   })
 }
 

@@ -158,6 +158,17 @@ test "only a researcher rules or lifts, with a reason, and with both ages or nei
   })
 }
 
+test "a ruling that repeats the one in force adds an entry, and may say that it isn't a lift" {
+  with_server(() => {
+    rhys = researcher()
+    (_, buried) = ann_and_her_burial(rhys)
+    expect rule(rhys, buried, 57, 62).status() == 201
+    again = `{"youngest":57,"oldest":62,"reason":"A slip","lift":false}`
+    expect rhys.post("/mentions/{buried}/rulings", again).status() == 201
+    expect entry_count(rhys, buried) == 2
+  })
+}
+
 test "a retry doesn't add an entry twice, even if a reply is lost" {
   with_server(() => {
     rhys = researcher()
