@@ -9,9 +9,9 @@ import itertools
 import pathlib
 import sys
 
-sys.dont_write_bytecode = True
 sys.path.insert(0, str(pathlib.Path(__file__).parent.parent / "test"))
-from busy_study import add, change_while_busy, copies, sql
+from support.busy import COPIES, census_changes, change_while_busy, transcribing
+from support.service import add, running, sql
 
 # Eight series of 37,500 mentions: six censuses, the baptisms and the burials. The nth of each is of
 # someone born in 1810 + n % 30, and the first 30,000 of them are individuals.
@@ -47,28 +47,23 @@ days = itertools.count(7)
 unattached = itertools.count(30_001)
 
 
-def changes(census, margin):
-    return [
-        (f"/censuses/{census}/ages", {"margin": margin, "rounded_down": True}),
-        (f"/censuses/{census}/date", {"date": f"{1831 + 10 * census}-06-{next(days):02}"}),
-    ]
-
-
-def transcribing(document):
-    return lambda copy: add(f"/documents/{document}/mentions", copy, name="Ann Quill", age=3)
+def next_date(census):
+    """Returns a day in that census's year that no census has had yet."""
+    return f"{1831 + 10 * census}-06-{next(days):02}"
 
 
 def grouping(copy):
     n = next(unattached)
-    add("/individuals", copy, name="Ann Quill", mention_ids=[37_500 + n, 75_000 + n])
+    add("/individuals", copy=copy, name="Ann Quill", mention_ids=[37_500 + n, 75_000 + n])
 
 
-with copies():
+with running(COPIES):
     sql(STUDY)
     baptism = add("/documents", kind="baptism", date="1700-01-01", title="Baptisms", place="Alderby")
     writers = [transcribing(baptism), transcribing(1), grouping]
     for margin, writer in enumerate(writers, 5):
-        change_while_busy(changes(1, margin), [writer], pause=2)
+        change_while_busy(census_changes(1, margin, next_date(1)), [writer], pause=2)
 
     # A writer gets a turn between changes, so it needn't wait for the whole of a run of them.
-    change_while_busy([one for census in range(2, 7) for one in changes(census, 5)], writers * 6, pause=0.1)
+    run = [one for census in range(2, 7) for one in census_changes(census, 5, next_date(census))]
+    change_while_busy(run, writers * 6, pause=0.1)

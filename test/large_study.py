@@ -4,14 +4,10 @@
 A count is the same on any machine, which a time isn't.
 """
 import collections
-import contextlib
-import json
-import os
-import subprocess
 import time
-import urllib.request
 
-TOKEN = "the-admin-token-for-this-script"
+from support.service import running, sql, succeed
+
 MENTIONS = 30_000
 RULED = MENTIONS // 11
 ROWS = MENTIONS + MENTIONS // 3 + 2 * (MENTIONS // 5) + 3 * RULED  # in all of the tables that are counted
@@ -50,38 +46,6 @@ STUDY = f"""
 Reads = collections.namedtuple("Reads", "rows lookups")
 
 
-def sql(statements):
-    command = ["psql", "-XAtq", "-v", "ON_ERROR_STOP=1", "-c", statements, os.environ["DATABASE_URL"]]
-    return subprocess.run(command, check=True, stdout=subprocess.PIPE, text=True).stdout.strip()
-
-
-def call(method, path, body=None):
-    request = urllib.request.Request(
-        os.environ["URL"] + path,
-        method=method,
-        data=None if body is None else json.dumps(body).encode(),
-        headers={"authorization": f"Bearer {TOKEN}", "content-type": "application/json"},
-    )
-    with urllib.request.urlopen(request, timeout=60) as reply:
-        return json.loads(reply.read() or "null")
-
-
-@contextlib.contextmanager
-def server():
-    running = subprocess.Popen(
-        [os.environ["PROGRAM"]],
-        env={**os.environ, "ADMIN_TOKEN": TOKEN},
-        stdout=subprocess.PIPE,
-        text=True,
-    )
-    try:
-        assert running.stdout.readline().startswith("ready"), "the server didn't start"
-        yield
-    finally:
-        running.terminate()
-        running.wait()
-
-
 def reads_so_far():
     # Postgres only promises to add a connection's counts when it closes.
     others = """
@@ -100,8 +64,8 @@ def reads_so_far():
 def measure(method, path, body=None):
     """Sends one request to a server of its own, and returns the reply and what was read for it."""
     before = reads_so_far()
-    with server():
-        reply = call(method, path, body)
+    with running(copies=1):
+        reply = succeed(method, path, body)
     reads = Reads(*(now - then for now, then in zip(reads_so_far(), before)))
     print(method, path, reads)
     return reply, reads
@@ -153,8 +117,8 @@ def test_searches():
 
 
 def test_changes():
-    entry = {"kind": "baptism", "date": "1850-09-10", "title": "Baptisms, no. 41", "place": "Alderby"}
-    document = by_key("POST", "/documents", entry)["id"]
+    baptism = {"kind": "baptism", "date": "1850-09-10", "title": "Baptisms, no. 41", "place": "Alderby"}
+    document = by_key("POST", "/documents", baptism)["id"]
     mention = by_key("POST", f"/documents/{document}/mentions", {"name": "Ann Quill"})["id"]
     ann = by_key("POST", "/individuals", {"name": "Ann Quill", "mention_ids": [mention]})["id"]
     by_key("POST", f"/individuals/{ann}/merge", {"absorb": 1})
@@ -181,7 +145,7 @@ def test_correction():
         too_costly.append("PUT /censuses/1/date")
 
 
-with server():  # It makes the tables.
+with running(copies=1):  # It makes the tables.
     pass
 sql(STUDY)
 too_costly = []

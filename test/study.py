@@ -1,48 +1,12 @@
 #!/usr/bin/env python3
 """Runs two copies of the built server on one database, races them, and sends the largest requests."""
-import json
-import os
-import subprocess
-import time
-import urllib.error
-import urllib.request
 from concurrent.futures import ThreadPoolExecutor
 from datetime import datetime
 
-TOKEN = "the-admin-token-for-this-script"
-PORTS = [int(os.environ["PORT"]), int(os.environ["PORT"]) + 1]
+from support.service import add, call, running, succeed
+
+COPIES = 2
 MAX_MENTIONS = 200
-
-
-def call(method, path, body=None, copy=0):
-    request = urllib.request.Request(
-        f"http://127.0.0.1:{PORTS[copy]}{path}",
-        method=method,
-        data=None if body is None else json.dumps(body).encode(),
-        headers={"authorization": f"Bearer {TOKEN}", "content-type": "application/json"},
-    )
-    try:
-        with urllib.request.urlopen(request, timeout=60) as reply:
-            return reply.status, json.load(reply)
-    except urllib.error.HTTPError as refusal:
-        return refusal.code, json.load(refusal)
-
-
-def add(path, **body):
-    status, reply = call("POST", path, body)
-    assert status == 201, (path, status, reply)
-    return reply["id"]
-
-
-def wait_for(copy):
-    for _ in range(600):
-        try:
-            if call("GET", "/censuses", copy=copy)[0] == 200:
-                return
-        except OSError:
-            pass
-        time.sleep(0.1)
-    raise SystemExit("the server didn't start")
 
 
 def census_page(name, title):
@@ -53,8 +17,8 @@ def census_page(name, title):
 def at_once(*requests):
     """Sends each (method, path, body) through the two copies in turn, and returns their statuses."""
     with ThreadPoolExecutor(len(requests)) as pool:
-        calls = [pool.submit(call, *request, copy=at % 2) for at, request in enumerate(requests)]
-    return [made.result()[0] for made in calls]
+        calls = [pool.submit(call, *request, copy=at % COPIES) for at, request in enumerate(requests)]
+    return [made.result().status for made in calls]
 
 
 def attaching(person, mention):
@@ -67,28 +31,28 @@ def race(pairs):
     assert statuses == [200] + [409] * (len(pairs) - 1), statuses
 
 
-def test_races():
+def test_rival_attachments():
     page = census_page("Eastmarch 1851", "Folio 1")
     for _ in range(10):
         people = [add("/individuals", name="Ann Quill") for _ in range(7)]
-        entries = [add(f"/documents/{page}/mentions", name="Ann Quill", age=30) for _ in range(7)]
-        race([(people[0], entry) for entry in entries[1:]])
-        race([(person, entries[0]) for person in people[1:]])
-        held = [len(call("GET", f"/individuals/{person}")[1]["mentions"]) for person in people]
+        counted = [add(f"/documents/{page}/mentions", name="Ann Quill", age=30) for _ in range(7)]
+        race([(people[0], mention) for mention in counted[1:]])
+        race([(person, counted[0]) for person in people[1:]])
+        held = [len(succeed("GET", f"/individuals/{person}")["mentions"]) for person in people]
         assert held[0] == 1 and sum(held[1:]) == 1, held
 
 
-def test_weighing_races():
+def test_attaching_as_an_age_is_weighed():
     """Each mention fits only while its age is weighed, and that's undone as it's attached."""
     baptism = add("/documents", kind="baptism", date="1830-05-01", title="Baptisms", place="Alderby")
     for turn in range(20):
         page = census_page(f"Rounded {turn}", f"Rounded {turn}")
-        ages = f"/censuses/{call('GET', f'/documents/{page}')[1]['census_id']}/ages"
+        ages = f"/censuses/{succeed('GET', f'/documents/{page}')['census_id']}/ages"
         baptised = add(f"/documents/{baptism}/mentions", name="Ann Quill", age=2)
         ann = add("/individuals", name="Ann Quill", mention_ids=[baptised])
 
         counted = add(f"/documents/{page}/mentions", name="Ann Quill", age=20)
-        assert call("PUT", ages, {"margin": 0, "rounded_down": True})[0] == 200
+        assert call("PUT", ages, {"margin": 0, "rounded_down": True}).status == 200
         statuses = at_once(attaching(ann, counted), ("PUT", ages, {"margin": 0, "rounded_down": False}))
         assert sorted(statuses) == [200, 409], statuses
 
@@ -100,13 +64,13 @@ def test_weighing_races():
 
         ruling = [("POST", rulings, {"youngest": 0, "oldest": 9 + more, "reason": "A slip"}) for more in range(4)]
         assert at_once(*ruling) == [201] * 4
-        entries = call("GET", rulings)[1]["items"]
-        assert entries[-1] == call("GET", f"/mentions/{again}")[1]["ruling"]
+        entries = succeed("GET", rulings)["items"]
+        assert entries[-1] == succeed("GET", f"/mentions/{again}")["ruling"]
         times = [datetime.fromisoformat(entry["at"].replace("Z", "+00:00")) for entry in entries]
         assert times == sorted(times), times
 
 
-def test_correcting_races():
+def test_adding_pages_or_a_burial_as_a_date_is_corrected():
     """A census's date is corrected as pages are added to it, and as someone in it is given a burial."""
     burial = add("/documents", kind="burial", date="1860-05-01", title="Burials", place="Alderby")
     for turn in range(20):
@@ -118,7 +82,7 @@ def test_correcting_races():
         ]
         statuses = at_once(*adding[:2], ("PUT", date, {"date": "1851-03-30"}), *adding[2:])
         assert statuses == [201, 201, 200, 201, 201], statuses
-        pages = call("GET", f"/documents?census_id={census}")[1]["items"]
+        pages = succeed("GET", f"/documents?census_id={census}")["items"]
         assert [page["date"] for page in pages] == ["1851-03-30"] * 4, pages
 
         counted = add(f"/documents/{pages[0]['id']}/mentions", name="Ann Quill")
@@ -128,12 +92,12 @@ def test_correcting_races():
         assert sorted(statuses) == [200, 409], statuses
 
 
-def test_misdating_races():
+def test_attaching_an_age_that_only_fits_the_old_date():
     """A mention fits someone only at its census's old date, which is corrected as it's attached."""
     baptism = add("/documents", kind="baptism", date="1820-09-10", title="Infants", place="Alderby")
     for turn in range(40):
         page = census_page(f"Moved {turn}", f"Moved {turn}")
-        date = f"/censuses/{call('GET', f'/documents/{page}')[1]['census_id']}/date"
+        date = f"/censuses/{succeed('GET', f'/documents/{page}')['census_id']}/date"
         baptised = add(f"/documents/{baptism}/mentions", name="Ann Quill", age=0)
         ann = add("/individuals", name="Ann Quill", mention_ids=[baptised])
         counted = add(f"/documents/{page}/mentions", name="Ann Quill", age=30)
@@ -166,38 +130,28 @@ def test_largest():
     assert status == 409 and refusal["clash_count"] == MAX_MENTIONS - 1, status
     for _ in range(100):
         add(rulings, youngest=0, oldest=200, reason=longest(2000))
-    assert len(call("GET", rulings)[1]["items"]) == 100
+    assert len(succeed("GET", rulings)["items"]) == 100
 
     clashing = transcribe(census_page(longest(200), longest(200, 1)), MAX_MENTIONS)
     status, refusal = call("POST", "/individuals", {"name": "Ann Quill", "mention_ids": clashing})
     assert status == 409 and refusal["clash_count"] == MAX_MENTIONS * (MAX_MENTIONS - 1) // 2, status
 
-    assert call("DELETE", f"/individuals/{survivor}/mentions/{fitting[0]}")[0] == 200
+    assert call("DELETE", f"/individuals/{survivor}/mentions/{fitting[0]}").status == 200
     status, page = call("GET", f"/individuals/{absorbed}")  # This follows the redirect.
     assert status == 200 and page["id"] == survivor, status
     assert len(page["mentions"]) == MAX_MENTIONS - 1 and len(page["suggestions"]["items"]) == 100
-    assert call("PUT", f"/individuals/{survivor}/mentions/{clashing[0]}")[0] == 200
+    assert call("PUT", f"/individuals/{survivor}/mentions/{clashing[0]}").status == 200
 
-    assert call("DELETE", f"/individuals/{survivor}/mentions/{clashing[0]}")[0] == 200
+    assert call("DELETE", f"/individuals/{survivor}/mentions/{clashing[0]}").status == 200
     for mention in clashing[:100]:
         add(f"/mentions/{mention}/rulings", youngest=110, oldest=110, reason=longest(2000))
     status, near = call("GET", f"/individuals/{absorbed}/near_misses?within=20")
     assert status == 200 and [item["id"] for item in near["items"]] == clashing[:100], status
 
 
-servers = [
-    subprocess.Popen([os.environ["PROGRAM"]], env={**os.environ, "PORT": str(port), "ADMIN_TOKEN": TOKEN})
-    for port in PORTS
-]
-try:
-    wait_for(0)
-    wait_for(1)
-    test_races()
-    test_weighing_races()
-    test_correcting_races()
-    test_misdating_races()
+with running(COPIES):
+    test_rival_attachments()
+    test_attaching_as_an_age_is_weighed()
+    test_adding_pages_or_a_burial_as_a_date_is_corrected()
+    test_attaching_an_age_that_only_fits_the_old_date()
     test_largest()
-finally:
-    for server in servers:
-        server.terminate()
-        server.wait()
