@@ -5,7 +5,7 @@ import server/scenarios { anonymous, kill, start, start_command }
 import server/test_db
 import server/two_worlds
 import ./scenes {
-  admin, census_body, entry, is_conflict, mention, propose, researcher, shut_out, test_keys,
+  admin, census_body, is_conflict, mention, propose, register, researcher, shut_out, test_keys,
   volunteer, with_new_token, with_server,
 }
 
@@ -74,7 +74,7 @@ type Replacement = setting | token_of(Int)
 // Whatever is answered with success has to end every token that the account had.
 test "each account has just its latest token, and account 1's is ADMIN_TOKEN" {
   with_server(() => {
-    burial = entry(admin(), "burial", "1860-05-01")
+    burial = register(admin(), "burial", "1860-05-01")
     expect scenes.add_account("ada", "admin") == 2
     var setting: Text = scenes.admin_token
     var issued: List<Text> = [copy setting], latest = Map.of_pairs([(copy setting, 1)])
@@ -158,7 +158,7 @@ test "nobody without a working token can tell what's in the study" {
     (rhys, former) = (researcher(), shut_out("fay"))
     _ = worlds.secretly(owner: rhys, outsiders: [anonymous(), former], () => {
       counted = mention(rhys, scenes.page(rhys, scenes.census(rhys, "1851-03-30")), 30)
-      propose(rhys, [counted, mention(rhys, entry(rhys, "burial", "1860-05-01"))])
+      propose(rhys, [counted, mention(rhys, register(rhys, "burial", "1860-05-01"))])
     })
 
     // The test can't make these two up.

@@ -3,7 +3,7 @@ import keys
 import server/db
 import server/scenarios
 import server/test_db
-import ./scenes { entry, individual, mention, researcher, test_keys, with_server }
+import ./scenes { individual, mention, register, researcher, test_keys, with_server }
 
 with scenarios
 with Keys, keys.KeyChecks = test_keys()
@@ -11,7 +11,7 @@ with Keys, keys.KeyChecks = test_keys()
 test "adding never takes a mention from someone else, even if the caller thinks that it's free" {
   with_server(() => {
     rhys = researcher()
-    baptised = mention(rhys, entry(rhys, "baptism", "1820-09-10"))
+    baptised = mention(rhys, register(rhys, "baptism", "1820-09-10"))
     (ann, other) = (individual(rhys, [baptised]), individual(rhys, []))
 
     with db.Pool = db.new_pool(), db.Db = test_db.of_scene() {

@@ -3,9 +3,8 @@ import tasks
 import server/scenarios { TestClient }
 import server/test_db
 import ./scenes {
-  attach, census, census_body, created, detach, entry, ids, individual, is_conflict, mention,
-  missed, page, range_in, researcher, set_ages, set_date, suggested, test_keys, volunteer,
-  with_server,
+  attach, census, census_body, created, detach, ids, individual, is_conflict, mention, missed, page,
+  range_in, register, researcher, set_ages, set_date, suggested, test_keys, volunteer, with_server,
 }
 
 with scenarios
@@ -87,7 +86,7 @@ test "a census's settings cover its stated ages, present and future" {
 test "rounding down lets a mention in, and can't be turned off while someone relies on it" {
   with_server(() => {
     rhys = researcher()
-    ann = individual(rhys, [mention(rhys, entry(rhys, "baptism", "1817-05-01"), 0)])
+    ann = individual(rhys, [mention(rhys, register(rhys, "baptism", "1817-05-01"), 0)])
     census_id = census(rhys, "1841-06-06")
     counted = mention(rhys, page(rhys, census_id), 20)
     expect suggested(rhys, ann).is_empty()
@@ -112,7 +111,7 @@ test "refused settings list the lowest fifty whom they'd rule out, and count the
   with_server(() => {
     rhys = researcher()
     census_id = census(rhys, "1841-06-06")
-    (folio, baptism) = (page(rhys, census_id), entry(rhys, "baptism", "1817-05-01"))
+    (folio, baptism) = (page(rhys, census_id), register(rhys, "baptism", "1817-05-01"))
     expect set_ages(rhys, census_id, 3, false).status() == 200
 
     // The even ones need all of the margin.
@@ -149,7 +148,7 @@ test "only a researcher sets a census's ages, and has to give both settings" {
 test "when a mention is attached as its census stops being rounded down, one of the two succeeds" {
   with_server(() => {
     rhys = researcher()
-    ann = individual(rhys, [mention(rhys, entry(rhys, "baptism", "1817-05-01"), 0)])
+    ann = individual(rhys, [mention(rhys, register(rhys, "baptism", "1817-05-01"), 0)])
     census_id = census(rhys, "1841-06-06")
     counted = mention(rhys, page(rhys, census_id), 20)
     expect set_ages(rhys, census_id, 0, true).status() == 200
@@ -207,7 +206,7 @@ test "a person's range, suggestions and near misses follow a corrected date" {
     census_id = census(rhys, "1815-03-30")
     ann = individual(rhys, [mention(rhys, page(rhys, census_id), 30)])
     baptised = ["1785-01-10", "1818-03-01", "1820-09-10"].map(
-      date => mention(rhys, entry(rhys, "baptism", date), 0)
+      date => mention(rhys, register(rhys, "baptism", date), 0)
     )
     expect range_in(rhys.get("/individuals/{ann}")) == (1784, 1785)
     expect suggested(rhys, ann) == [baptised[0]] and missed(rhys, ann).is_empty()
@@ -242,7 +241,7 @@ test "a person's mentions are in order of the corrected date" {
     rhys = researcher()
     census_id = census(rhys, "1851-01-30")
     counted = mention(rhys, page(rhys, census_id))
-    baptised = mention(rhys, entry(rhys, "baptism", "1851-02-01"))
+    baptised = mention(rhys, register(rhys, "baptism", "1851-02-01"))
     ann = individual(rhys, [counted, baptised])
     before = rhys.get("/individuals/{ann}")
     expect ids(before, "mentions") == [counted, baptised] and range_in(before) == (1725, 1851)
@@ -258,7 +257,7 @@ test "a correction changes no other date, and can be repeated or undone" {
     rhys = researcher()
     north = created(rhys.post("/censuses", census_body("North 1861", "1861-04-07")))
     south = created(rhys.post("/censuses", census_body("South 1861", "1861-04-07")))
-    _ = (page(rhys, north), page(rhys, south), entry(rhys, "baptism", "1861-04-07"))
+    _ = (page(rhys, north), page(rhys, south), register(rhys, "baptism", "1861-04-07"))
 
     for date in ["1861-04-08", "1861-04-08", "1861-04-07", "0001-01-01", "9999-12-31"] {
       expect set_date(rhys, north, date).status() == 200
@@ -313,8 +312,8 @@ test "a date that would rule someone out is refused, until they've been put righ
     rhys = researcher()
     census_id = census(rhys, "1851-03-30")
     folio = page(rhys, census_id)
-    baptised = mention(rhys, entry(rhys, "baptism", "1820-09-10"), 0)
-    buried = mention(rhys, entry(rhys, "burial", "1851-06-01"))
+    baptised = mention(rhys, register(rhys, "baptism", "1820-09-10"), 0)
+    buried = mention(rhys, register(rhys, "burial", "1851-06-01"))
     ann = individual(rhys, [mention(rhys, folio, 30), baptised])
     john = individual(rhys, [mention(rhys, folio), buried])
     _ = individual(rhys, [mention(rhys, folio, 30)])
@@ -350,7 +349,7 @@ test "when a burial is attached as the census is moved past it, one of the two s
     rhys = researcher()
     census_id = census(rhys, "1815-03-30")
     ann = individual(rhys, [mention(rhys, page(rhys, census_id))])
-    buried = mention(rhys, entry(rhys, "burial", "1840-02-02"))
+    buried = mention(rhys, register(rhys, "burial", "1840-02-02"))
 
     replies = simulate(only: [], () => tasks.map_index(2, i => {
       if i == 0 { attach(rhys, ann, buried) } else { set_date(rhys, census_id, "1851-03-30") }

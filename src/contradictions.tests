@@ -1,7 +1,7 @@
 import keys
 import server/scenarios { Reply }
 import ./scenes {
-  attach, census, entry, ids, individual, is_conflict, mention, page, propose, researcher,
+  attach, census, ids, individual, is_conflict, mention, page, propose, register, researcher,
   test_keys, with_server,
 }
 
@@ -20,8 +20,8 @@ test "a refusal names each pair of documents that clash, and no others" {
   with_server(() => {
     rhys = researcher()
     counted = mention(rhys, page(rhys, census(rhys, "1851-03-30")), 30)
-    buried = mention(rhys, entry(rhys, "burial", "1860-05-01"))
-    baptised = mention(rhys, entry(rhys, "baptism", "1821-09-10"))
+    buried = mention(rhys, register(rhys, "burial", "1860-05-01"))
+    baptised = mention(rhys, register(rhys, "baptism", "1821-09-10"))
     too_late = mention(rhys, page(rhys, census(rhys, "1861-04-07")), 42)
 
     refused = attach(rhys, individual(rhys, [counted, buried, baptised]), too_late)
@@ -45,7 +45,7 @@ test "two pages of one census clash, and so do two burials" {
     expect clash_at(propose(rhys, counted), 0)
       == ("same_census", "Census 1, Folio 1", "Census 1, Folio 2")
 
-    buried = ["1860-05-02", "1860-05-01"].map(date => mention(rhys, entry(rhys, "burial", date)))
+    buried = ["1860-05-02", "1860-05-01"].map(date => mention(rhys, register(rhys, "burial", date)))
     expect clash_at(propose(rhys, buried), 0)
       == ("buried_twice", "The burial of 1860-05-02", "The burial of 1860-05-01")
   })
@@ -56,7 +56,7 @@ test "a refusal's sentence gives the first clash's reason" {
     rhys = researcher()
     folio = page(rhys, census(rhys, "1851-03-30"))
     (counted, again) = (mention(rhys, folio), mention(rhys, folio))
-    buried = ["1850-05-01", "1850-05-02"].map(date => mention(rhys, entry(rhys, "burial", date)))
+    buried = ["1850-05-01", "1850-05-02"].map(date => mention(rhys, register(rhys, "burial", date)))
     for (group, why) in [
       ([counted, again, buried[0]], "nobody appears twice in one census."),
       ([buried[0], buried[1], counted], "nobody is buried on two different days."),

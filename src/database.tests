@@ -4,7 +4,7 @@ import sql
 import server/scenarios
 import server/test_db
 import ./plain
-import ./scenes { census, entry, individual, mention, page, researcher, test_keys, with_server }
+import ./scenes { census, individual, mention, page, register, researcher, test_keys, with_server }
 
 with scenarios
 with Keys, keys.KeyChecks = test_keys()
@@ -39,16 +39,17 @@ test "the database refuses an impossible person" {
     expect breaks("once_in_each_census", attaching(mention(rhys, folio, 30), ann))
     expect breaks(
       "never_after_burial",
-      attaching(mention(rhys, entry(rhys, "burial", "1851-03-29")), ann),
+      attaching(mention(rhys, register(rhys, "burial", "1851-03-29")), ann),
     )
     expect breaks(
       "has_a_birth_year",
-      attaching(mention(rhys, entry(rhys, "baptism", "1819-12-31")), ann),
+      attaching(mention(rhys, register(rhys, "baptism", "1819-12-31")), ann),
     )
     expect breaks("merge_leaves_no_mention", [
       "update individual set merged_into = {other} where id = {ann}",
     ])
-    expect objection(attaching(mention(rhys, entry(rhys, "burial", "1851-03-30"), 31), ann)) is none
+    expect objection(attaching(mention(rhys, register(rhys, "burial", "1851-03-30"), 31), ann))
+      is none
   })
 }
 
@@ -62,11 +63,11 @@ table rule_against(broken: Str) -> Str {
 test "the database's rules agree with the plain ones" {
   set_time_limit(5m)
   with_server(() => {
-    (rhys, entries) = (researcher(), plain.every_entry())
-    plain.transcribe_all(rhys, entries)
+    (rhys, transcribed) = (researcher(), plain.every_mention())
+    plain.transcribe_all(rhys, transcribed)
     ann = individual(rhys, [])
-    for b, second in entries {
-      for a, first in entries[..b] {
+    for b, second in transcribed {
+      for a, first in transcribed[..b] {
         // It's enough to pair every two sources with no ages, and every two ages in two baptisms.
         are_ageless = first.age is none and second.age is none
         are_baptisms = first.source.kind == "baptism" and second.source.kind == "baptism"
@@ -88,7 +89,7 @@ test "the database's rule about birth years agrees with the plain one on weighed
   settings = plain.Settings { margin: each(0, 2), rounded_down: each(false, true) }
   with_server(() => {
     (rhys, yardsticks, weighed) =
-      (researcher(), plain.yardsticks(), plain.weighed_entries(settings))
+      (researcher(), plain.yardsticks(), plain.weighed_mentions(settings))
     plain.transcribe_all(rhys, yardsticks + weighed)
     ann = individual(rhys, [])
     for at, seen in weighed {
@@ -123,7 +124,7 @@ test "the database refuses settings, a ruling or a lift that would leave someone
     rhys = researcher()
     census_id = census(rhys, "1841-06-06")
     counted = mention(rhys, page(rhys, census_id), 20)
-    buried = mention(rhys, entry(rhys, "burial", "1880-02-02"), 70)
+    buried = mention(rhys, register(rhys, "burial", "1880-02-02"), 70)
     expect scenes.set_ages(rhys, census_id, 0, true).status() == 200
     expect scenes.rule(rhys, buried, 62, 62).status() == 201
     _ = individual(rhys, [counted, buried])
@@ -139,7 +140,7 @@ test "the database refuses settings, a ruling or a lift that would leave someone
 test "the database keeps each entry as it was, and lets only the latest decide" {
   with_server(() => {
     rhys = researcher()
-    buried = mention(rhys, entry(rhys, "burial", "1880-02-02"), 62)
+    buried = mention(rhys, register(rhys, "burial", "1880-02-02"), 62)
     for youngest in [57, 60] {
       expect scenes.rule(rhys, buried, youngest, 62).status() == 201
     }
@@ -157,7 +158,7 @@ test "the database keeps each entry as it was, and lets only the latest decide" 
 test "the database lets a mention move only to the survivor of a merge, and never get lost in one" {
   with_server(() => {
     rhys = researcher()
-    baptism = entry(rhys, "baptism", "1820-09-10")
+    baptism = register(rhys, "baptism", "1820-09-10")
     (baptised, spare) = (mention(rhys, baptism), mention(rhys, baptism))
     ann = individual(rhys, [baptised])
     (survivor, bystander) = (individual(rhys, []), individual(rhys, []))
@@ -191,7 +192,7 @@ test "the database refuses to change a transcription" {
   with_server(() => {
     rhys = researcher()
     _ = census(rhys, "1851-03-30")
-    _ = mention(rhys, entry(rhys, "burial", "1860-05-01"), 40)
+    _ = mention(rhys, register(rhys, "burial", "1860-05-01"), 40)
     expect breaks("mention_is_final", ["update mention set age = 41"])
     expect breaks("document_is_final", ["update document set date = '1861-05-01'"])
     expect breaks("census_keeps_its_id_and_name", ["update census set name = 'Another'"])
@@ -228,7 +229,7 @@ test "the database refuses a census's date that would make someone impossible" {
   with_server(() => {
     rhys = researcher()
     counted = mention(rhys, page(rhys, census(rhys, "1851-03-30")), 30)
-    _ = individual(rhys, [counted, mention(rhys, entry(rhys, "burial", "1851-06-01"), 30)])
+    _ = individual(rhys, [counted, mention(rhys, register(rhys, "burial", "1851-06-01"), 30)])
 
     expect breaks("never_after_burial", ["update census set date = '1851-06-02'"])
     expect breaks("has_a_birth_year", ["update census set date = '1849-12-31'"])

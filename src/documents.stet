@@ -56,21 +56,23 @@ fn show_document(_: SignedIn<Text>, id: Int) -> Document {
   error.found(db.find<Document>(access.documents(), id))
 }
 
-type NewDocument = census(CensusPage) | baptism(RegisterEntry) | burial(RegisterEntry)
+type NewDocument = census(CensusPage) | baptism(Register) | burial(Register)
 NewDocument is Json { tag = :member("kind") }
 
 // It has no date of its own, since every page of a census is about the same night.
 data CensusPage { title: Name, place: Name, census_id: Int }
-data RegisterEntry { title: Name, place: Name, date: RecordDate }
+
+// One day's baptisms or burials.
+data Register { title: Name, place: Name, date: RecordDate }
 
 fn add_document(caller: Transcriber, edit tx: Tx, new: NewDocument) -> Created<Document> {
-  (kind, entry, census_id): (Kind, RegisterEntry, Int?) = match new {
-    :census(page) => (:census, dated(edit tx, page), page.census_id)
-    :baptism(entry) => (:baptism, entry, none)
-    :burial(entry) => (:burial, entry, none)
+  (kind, title, place, date, census_id): (Kind, Str, Str, Date, Int?) = match new {
+    :census(page) => (:census, page.title, page.place, page.date(edit tx), page.census_id)
+    :baptism(register) => (:baptism, register.title, register.place, register.date, none)
+    :burial(register) => (:burial, register.title, register.place, register.date, none)
   }
 
-  key = fields.unique_key(entry.title)
+  key = fields.unique_key(title)
 
   // The unique key doesn't see a twin that an earlier version saved with other spacing or
   // apostrophes.
@@ -78,8 +80,7 @@ fn add_document(caller: Transcriber, edit tx: Tx, new: NewDocument) -> Created<D
     tx.execute_one<Document>("""
       insert into {access.own_documents(caller)}
         (kind, title, title_key, place, date, census_id, added_by)
-      select {kind}, {entry.title}, {key}, {entry.place}, {entry.date}::date,
-        {census_id}, {caller.account_id}
+      select {kind}, {title}, {key}, {place}, {date}::date, {census_id}, {caller.account_id}
       where not exists (
         select 1 from {access.documents()} twin
         where title_key <> {current_title_key} and {current_title_key} = {key})
@@ -89,10 +90,10 @@ fn add_document(caller: Transcriber, edit tx: Tx, new: NewDocument) -> Created<D
   )
 }
 
-fn dated(edit tx: Tx, page: CensusPage) -> RegisterEntry {
-  census = tx.find<Census>(access.censuses(), page.census_id)
-    else fail error.not_found("There's no census {page.census_id}.")
-  RegisterEntry { title: page.title, place: page.place, date: census.date }
+fn CensusPage.date(self, edit tx: Tx) -> Date {
+  census = tx.find<Census>(access.censuses(), @census_id)
+    else fail error.not_found("There's no census {@census_id}.")
+  census.date
 }
 
 fn withdraw_document(caller: Withdrawer, edit tx: Tx, id: Int) {

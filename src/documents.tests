@@ -1,7 +1,7 @@
 import keys
 import server/scenarios { anonymous }
 import ./scenes {
-  census, created, entry_body, is_conflict, page_body, researcher, test_keys, volunteer,
+  census, created, is_conflict, page_body, register_body, researcher, test_keys, volunteer,
   with_server,
 }
 
@@ -25,14 +25,14 @@ test "a census page takes its census's date" {
 test "a baptism or a burial has its own date, and a title that no other document has" {
   with_server(() => {
     vera = volunteer()
-    added = vera.post("/documents", entry_body("burial", "Burials, no. 7", "1860-02-29"))
+    added = vera.post("/documents", register_body("burial", "Burials, no. 7", "1860-02-29"))
     expect added.text_at("kind") == "burial" and added.text_at("date") == "1860-02-29"
     expect added.json_at("census_id") == "null"
 
-    again = vera.post("/documents", entry_body("baptism", "BURIALS, no. 7 ", "1820-01-01"))
+    again = vera.post("/documents", register_body("baptism", "BURIALS, no. 7 ", "1820-01-01"))
     expect is_conflict(again, "title_taken")
-    expect vera.post("/documents", entry_body("will", "A will", "1860-01-01")).status() == 400
-    expect vera.post("/documents", entry_body("baptism", "Early", "0000-01-01")).status() == 400
+    expect vera.post("/documents", register_body("will", "A will", "1860-01-01")).status() == 400
+    expect vera.post("/documents", register_body("baptism", "Early", "0000-01-01")).status() == 400
   })
 }
 
@@ -40,7 +40,7 @@ test "dates are Gregorian, so 1600 has a leap day and 1700 doesn't" {
   with_server(() => {
     vera = volunteer()
     for (date, status) in [("1700-02-29", 400), ("1600-02-29", 201)] {
-      expect vera.post("/documents", entry_body("baptism", date, date)).status() == status
+      expect vera.post("/documents", register_body("baptism", date, date)).status() == status
     }
   })
 }
@@ -49,11 +49,11 @@ test "a title is shown as it was spaced, and compared as if by single spaces" {
   with_server(() => {
     vera = volunteer()
     id = created(
-      vera.post("/documents", entry_body("burial", "Alderby burials,  no. 7", "1860-05-01"))
+      vera.post("/documents", register_body("burial", "Alderby burials,  no. 7", "1860-05-01"))
     )
     expect vera.get("/documents/{id}").text_at("title") == "Alderby burials,  no. 7"
 
-    twin = vera.post("/documents", entry_body("burial", "Alderby burials, no. 7", "1860-05-01"))
+    twin = vera.post("/documents", register_body("burial", "Alderby burials, no. 7", "1860-05-01"))
     expect is_conflict(twin, "title_taken")
   })
 }
@@ -62,7 +62,7 @@ test "everyone with an account can list a census's pages" {
   with_server(() => {
     (vera, rhys) = (volunteer(), researcher())
     census_id = census(rhys, "1851-03-30")
-    _ = created(vera.post("/documents", entry_body("baptism", "Baptisms, no. 1", "1820-01-01")))
+    _ = created(vera.post("/documents", register_body("baptism", "Baptisms, no. 1", "1820-01-01")))
     for title in ["Folio 1", "Folio 2"] {
       _ = created(rhys.post("/documents", page_body(title, census_id)))
     }

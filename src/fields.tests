@@ -9,8 +9,8 @@ import ./database
 import ./main
 import ./upgrades
 import ./scenes {
-  admin, census_body, created, entry, entry_body, is_conflict, mention, missed, propose, searched,
-  suggested, test_keys, with_server,
+  admin, census_body, created, is_conflict, mention, missed, propose, register, register_body,
+  searched, suggested, test_keys, with_server,
 }
 
 with scenarios
@@ -26,7 +26,7 @@ table Unique     | field: Str | code: Str {
 fn Unique.add(self, name: Str) -> Reply {
   match self {
     :census_name => admin().post("/censuses", census_body(name, "1851-03-30"))
-    :document_title => admin().post("/documents", entry_body("burial", name, "1851-03-30"))
+    :document_title => admin().post("/documents", register_body("burial", name, "1851-03-30"))
   }
 }
 
@@ -218,7 +218,7 @@ test "the iota under a letter is an accent, and a search for nothing but accents
 test "suggestions and near misses that share a name come first, however it's typed" {
   with_server(() => {
     [in_1700, in_1702, in_1704] = [1700, 1702, 1704].map(
-      year => entry(admin(), "baptism", "{year}-01-01")
+      year => register(admin(), "baptism", "{year}-01-01")
     ) else panic("there are three")
     pat = created(propose(admin(), [mention(admin(), in_1700, 0, "Pat O'Hara")], "Pat O'Hara"))
     added = [

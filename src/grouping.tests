@@ -7,9 +7,9 @@ fn seen(occasion: Occasion, date: Str, age: Age? = none) -> Sighting {
 fn aged(years: sightings.Years) -> Age { Age { years } }
 
 test "nobody is in one census twice, but two censuses may share a night" {
-  entry = seen(:census(1), "1851-03-30")
-  expect reason_against(entry, entry) == :same_census
-  expect reason_against(entry, seen(:census(2), "1851-03-30")) is none
+  counted = seen(:census(1), "1851-03-30")
+  expect reason_against(counted, counted) == :same_census
+  expect reason_against(counted, seen(:census(2), "1851-03-30")) is none
 }
 
 test "nobody is seen after the day of their burial" {
@@ -28,11 +28,11 @@ test "two burials have to be on one day, and two baptisms needn't be" {
 }
 
 test "ages have to leave a birth year in common" {
-  entry = seen(:census(1), "1851-03-30", aged(30))
-  expect reason_against(entry, seen(:census(2), "1861-04-07", aged(41))) is none
-  expect reason_against(entry, seen(:census(2), "1861-04-07", aged(42))) == :no_common_birth_year
-  expect reason_against(entry, seen(:baptism, "1820-01-01")) is none
-  expect reason_against(entry, seen(:baptism, "1819-12-31")) == :no_common_birth_year
+  counted = seen(:census(1), "1851-03-30", aged(30))
+  expect reason_against(counted, seen(:census(2), "1861-04-07", aged(41))) is none
+  expect reason_against(counted, seen(:census(2), "1861-04-07", aged(42))) == :no_common_birth_year
+  expect reason_against(counted, seen(:baptism, "1820-01-01")) is none
+  expect reason_against(counted, seen(:baptism, "1819-12-31")) == :no_common_birth_year
 }
 
 test "a refusal has each pair that clashes, and no bystander" {

@@ -3,8 +3,8 @@ import tasks
 import server/scenarios { Reply, TestClient }
 import server/test_db
 import ./scenes {
-  attach, census, detach, entry, ids, individual, is_conflict, mention, merge, page, propose,
-  range_in, researcher, test_keys, volunteer, with_server,
+  attach, census, detach, ids, individual, is_conflict, mention, merge, page, propose, range_in,
+  register, researcher, test_keys, volunteer, with_server,
 }
 
 with scenarios
@@ -14,7 +14,7 @@ test "each mention narrows a person's birth range, and their page has them in or
   with_server(() => {
     (vera, rhys) = (volunteer(), researcher())
     counted = mention(vera, page(vera, census(rhys, "1851-03-30")), 30)
-    baptised = mention(vera, entry(vera, "baptism", "1820-09-10"))
+    baptised = mention(vera, register(vera, "baptism", "1820-09-10"))
 
     ann = individual(rhys, [])
     expect vera.get("/individuals/{ann}").json_at("birth_range")
@@ -47,7 +47,7 @@ test "a mention belongs to one individual" {
 test "only researchers group, and only what exists" {
   with_server(() => {
     (vera, rhys) = (volunteer(), researcher())
-    (baptised, ann) = (mention(vera, entry(vera, "baptism", "1820-09-10")), individual(rhys, []))
+    (baptised, ann) = (mention(vera, register(vera, "baptism", "1820-09-10")), individual(rhys, []))
     expect propose(vera, []).status() == 403 and attach(vera, ann, baptised).status() == 403
     expect propose(rhys, [99]).status() == 404 and rhys.get("/individuals/99").status() == 404
     expect attach(rhys, ann, 99).status() == 404 and attach(rhys, 99, baptised).status() == 404
@@ -65,20 +65,20 @@ test "a refused grouping leaves nothing behind" {
   with_server(() => {
     rhys = researcher()
     census_id = census(rhys, "1851-03-30")
-    entries = ["Folio 1", "Folio 2"].map(title => mention(rhys, page(rhys, census_id, title), 30))
-    expect is_conflict(propose(rhys, entries), "contradiction")
+    counted = ["Folio 1", "Folio 2"].map(title => mention(rhys, page(rhys, census_id, title), 30))
+    expect is_conflict(propose(rhys, counted), "contradiction")
     expect ids(rhys.get("/individuals"), "items").is_empty()
-    expect ids(rhys.get("/mentions?attached=false"), "items") == entries
+    expect ids(rhys.get("/mentions?attached=false"), "items") == counted
 
-    expect is_conflict(attach(rhys, individual(rhys, entries[..1]), entries[1]), "contradiction")
-    expect ids(rhys.get("/mentions?attached=true"), "items") == entries[..1]
+    expect is_conflict(attach(rhys, individual(rhys, counted[..1]), counted[1]), "contradiction")
+    expect ids(rhys.get("/mentions?attached=true"), "items") == counted[..1]
   })
 }
 
 test "when three researchers claim one mention at once, one gets it" {
   with_server(() => {
     rhys = researcher()
-    baptised = mention(rhys, entry(rhys, "baptism", "1820-09-10"))
+    baptised = mention(rhys, register(rhys, "baptism", "1820-09-10"))
     people = List.filled_by(3, _ => individual(rhys, []))
     replies = simulate(only: [], () => tasks.map_index(3, i => attach(rhys, people[i], baptised)))
 
@@ -92,8 +92,8 @@ test "when three clashing mentions are attached at once, one stays" {
   with_server(() => {
     rhys = researcher()
     (folio, ann) = (page(rhys, census(rhys, "1851-03-30")), individual(rhys, []))
-    entries = List.filled_by(3, _ => mention(rhys, folio, 30))
-    replies = simulate(only: [], () => tasks.map_index(3, i => attach(rhys, ann, entries[i])))
+    counted = List.filled_by(3, _ => mention(rhys, folio, 30))
+    replies = simulate(only: [], () => tasks.map_index(3, i => attach(rhys, ann, counted[i])))
 
     expect replies.count(reply => is_conflict(reply, "contradiction")) == 2
     expect rhys.get("/individuals/{ann}").int_at("mentions.size") == 1
@@ -104,7 +104,7 @@ test "detaching a mention widens the range again, and frees the mention" {
   with_server(() => {
     (vera, rhys) = (volunteer(), researcher())
     counted = mention(vera, page(vera, census(rhys, "1851-03-30")), 30)
-    baptised = mention(vera, entry(vera, "baptism", "1820-09-10"))
+    baptised = mention(vera, register(vera, "baptism", "1820-09-10"))
     transcribed = vera.get("/mentions/{baptised}").body
     (ann, other) = (individual(rhys, [counted, baptised]), individual(rhys, []))
 
@@ -123,7 +123,7 @@ test "detaching a mention widens the range again, and frees the mention" {
 test "a mention with no age allows any age up to 125" {
   with_server(() => {
     rhys = researcher()
-    baptised = mention(rhys, entry(rhys, "baptism", "1820-09-10"))
+    baptised = mention(rhys, register(rhys, "baptism", "1820-09-10"))
     for shown in [rhys.get("/mentions/{baptised}"), propose(rhys, [baptised])] {
       expect shown.json_at("birth_range") == `{"earliest":1694,"latest":1820}`
     }
@@ -133,8 +133,8 @@ test "a mention with no age allows any age up to 125" {
 test "mentions with no age can't be more than a life apart" {
   with_server(() => {
     rhys = researcher()
-    baptised = mention(rhys, entry(rhys, "baptism", "1600-05-01"))
-    too_late = mention(rhys, entry(rhys, "burial", "1727-01-01"))
+    baptised = mention(rhys, register(rhys, "baptism", "1600-05-01"))
+    too_late = mention(rhys, register(rhys, "burial", "1727-01-01"))
     created = propose(rhys, [baptised, too_late])
     expect is_conflict(created, "contradiction")
 
@@ -149,7 +149,7 @@ test "mentions with no age can't be more than a life apart" {
     }
 
     expect detach(rhys, ann, baptised).status() == 200
-    just_in_time = mention(rhys, entry(rhys, "burial", "1726-05-01"))
+    just_in_time = mention(rhys, register(rhys, "burial", "1726-05-01"))
     expect range_in(propose(rhys, [baptised, just_in_time])) == (1600, 1600)
   })
 }
@@ -157,8 +157,8 @@ test "mentions with no age can't be more than a life apart" {
 test "a stated age may be over 125, but it doesn't stretch a mention that has none" {
   with_server(() => {
     rhys = researcher()
-    buried = mention(rhys, entry(rhys, "burial", "1635-11-15"), 152)
-    parr = propose(rhys, [buried, mention(rhys, entry(rhys, "baptism", "1483-02-01"))])
+    buried = mention(rhys, register(rhys, "burial", "1635-11-15"), 152)
+    parr = propose(rhys, [buried, mention(rhys, register(rhys, "baptism", "1483-02-01"))])
     expect range_in(parr) == (1482, 1483)
 
     counted = mention(rhys, page(rhys, census(rhys, "1620-04-01")))
@@ -176,7 +176,7 @@ test "a merge gathers both people's mentions, and changes no transcription" {
   with_server(() => {
     (vera, rhys) = (volunteer(), researcher())
     counted = mention(vera, page(vera, census(rhys, "1851-03-30")), 30, "Anne Quyll")
-    buried = mention(vera, entry(vera, "burial", "1860-05-01"), 40)
+    buried = mention(vera, register(vera, "burial", "1860-05-01"), 40)
     (ann, anne) = (individual(rhys, [buried]), individual(rhys, [counted]))
     before = test_db.rows(transcriptions)
 
@@ -192,7 +192,7 @@ test "a merge gathers both people's mentions, and changes no transcription" {
 test "the survivor of a merge keeps their name, and the other's is no longer found" {
   with_server(() => {
     rhys = researcher()
-    baptised = mention(rhys, entry(rhys, "baptism", "1820-09-10"))
+    baptised = mention(rhys, register(rhys, "baptism", "1820-09-10"))
     (ann, nan) = (individual(rhys, []), scenes.created(propose(rhys, [baptised], "Nan Twill")))
     expect merge(rhys, ann, nan).text_at("name") == "Ann Quill"
     expect ids(rhys.get("/individuals?name=twill"), "items").is_empty()
@@ -203,7 +203,7 @@ test "the survivor of a merge keeps their name, and the other's is no longer fou
 test "a refused merge leaves both people as they were" {
   with_server(() => {
     rhys = researcher()
-    ann = individual(rhys, [mention(rhys, entry(rhys, "burial", "1850-05-01"))])
+    ann = individual(rhys, [mention(rhys, register(rhys, "burial", "1850-05-01"))])
     other = individual(rhys, [mention(rhys, page(rhys, census(rhys, "1851-03-30")))])
     before = [ann, other].map(id => rhys.get("/individuals/{id}").body)
 
@@ -216,7 +216,7 @@ test "a refused merge leaves both people as they were" {
 test "someone who was merged leads to the last survivor, and can't be changed" {
   with_server(() => {
     rhys = researcher()
-    baptised = mention(rhys, entry(rhys, "baptism", "1820-09-10"))
+    baptised = mention(rhys, register(rhys, "baptism", "1820-09-10"))
     (first, second, third) = (individual(rhys, []), individual(rhys, []), individual(rhys, []))
     expect merge(rhys, second, first).status() == 200 and merge(rhys, third, second).status() == 200
 
@@ -231,7 +231,7 @@ test "someone who was merged leads to the last survivor, and can't be changed" {
 test "a link to someone who was merged pages through the survivor's suggestions" {
   with_server(() => {
     rhys = researcher()
-    baptism = entry(rhys, "baptism", "1820-09-10")
+    baptism = register(rhys, "baptism", "1820-09-10")
     found = List.filled_by(3, _ => mention(rhys, baptism))
     (ann, anne) = (individual(rhys, []), individual(rhys, []))
     expect merge(rhys, ann, anne).status() == 200
@@ -248,7 +248,7 @@ test "a link to someone who was merged pages through the survivor's suggestions"
 test "when opposite merges and an attachment race, no mention is stranded" {
   with_server(() => {
     rhys = researcher()
-    baptism = entry(rhys, "baptism", "1820-09-10")
+    baptism = register(rhys, "baptism", "1820-09-10")
     found = List.filled_by(3, _ => mention(rhys, baptism))
     (ann, anne) = (individual(rhys, found[..1]), individual(rhys, found[1..2]))
     replies = simulate(only: [], () => tasks.map_index(3, i => match i {
@@ -274,7 +274,7 @@ test "when opposite merges and an attachment race, no mention is stranded" {
 test "a merge is whole or not at all, whatever fails" {
   with_server(() => {
     rhys = researcher()
-    baptism = entry(rhys, "baptism", "1820-09-10")
+    baptism = register(rhys, "baptism", "1820-09-10")
     found = List.filled_by(3, _ => mention(rhys, baptism))
     (ann, anne) = (individual(rhys, found[..1]), individual(rhys, found[1..]))
     reply = simulate(() => merge(rhys, ann, anne))

@@ -5,10 +5,10 @@ import server/access_test { Customer }
 import server/request_search
 import server/scenarios { Reply, TestClient, kill, start }
 import server/test_db
-import ./plain { Entry, Night, Ruled, Settings, is_possible, transcribe_all }
+import ./plain { Mention, Night, Ruled, Settings, is_possible, transcribe_all }
 import ./scenes {
-  missed, attach, census, created, detach, entry, ids, individual, is_conflict, mention, merge,
-  page, propose, researcher, suggested, test_keys, volunteer, with_server,
+  attach, census, created, detach, ids, individual, is_conflict, mention, merge, missed, page,
+  propose, register, researcher, suggested, test_keys, volunteer, with_server,
 }
 
 with scenarios
@@ -19,7 +19,7 @@ with Keys, keys.KeyChecks = test_keys()
 // Mentions are numbered from 0 here, and from 1 by the server. People go by the server's ids.
 type Model {
   generation: Generation,
-  entries: List<Entry>,
+  mentions: List<Mention>,
   owners: List<Int?>,
   withdrawn: Set<Int> = Set(),
   people: List<Int> = [],
@@ -35,28 +35,28 @@ fn Model.held_by(self, owner: Int?) -> List<Int> {
     .filter(at => @owners[at] == owner and not @withdrawn.has(at))
 }
 
-fn Model.evidence(self, person: Int) -> List<Entry> { @held_by(person).map(at => @entries[at]) }
+fn Model.evidence(self, person: Int) -> List<Mention> { @held_by(person).map(at => @mentions[at]) }
 
 fn Model.suggestions(self, person: Int) -> List<Int> {
-  plain.suggestions(@evidence(person), @entries, @held_by(none))
+  plain.suggestions(@evidence(person), @mentions, @held_by(none))
 }
 
 fn Model.near_misses(self, person: Int) -> List<(Int, Int)> {
-  plain.near_misses(@evidence(person), @entries, @held_by(none), 5)
+  plain.near_misses(@evidence(person), @mentions, @held_by(none), 5)
 }
 
-// A contradiction holds all of the mentions that would have been one person's, and every entry as
-// it would have been.
+// A contradiction holds all of the mentions that would have been one person's, and every mention
+// as it would have been.
 type Answer =
   | status(Int)
   | conflict(Text)
-  | contradiction(List<Int>, List<Entry>)
+  | contradiction(List<Int>, List<Mention>)
   | would_contradict(List<Int>)
 
 // Each of these returns the answer that the server should give.
 fn Model.give(edit self, person: Int, joining: [Int]) -> Answer {
   group = @held_by(person) + joining
-  if not is_possible(group.map(at => @entries[at])) { return :contradiction(group, @entries) }
+  if not is_possible(group.map(at => @mentions[at])) { return :contradiction(group, @mentions) }
   for at in joining { @owners[at] = person }
   :status(200)
 }
@@ -106,21 +106,21 @@ fn Model.withdraw(edit self, at: Int) -> Answer {
 // It's a lift if `ruled` is none.
 fn Model.rule(edit self, at: Int, ruled: Ruled?) -> Answer {
   if @withdrawn.has(at) { return :status(404) }
-  if ruled is none and @entries[at].ruled is none { return :conflict("no_ruling") }
+  if ruled is none and @mentions[at].ruled is none { return :conflict("no_ruling") }
   var after = copy self
-  after.entries[at].ruled = ruled
+  after.mentions[at].ruled = ruled
   if @owners[at] is some(owner) and not is_possible(after.evidence(owner)) {
-    return :contradiction(@held_by(owner), after.entries)
+    return :contradiction(@held_by(owner), after.mentions)
   }
 
-  @entries = after.entries
+  @mentions = after.mentions
   @rulings.push((at, ruled))
   :status(201)
 }
 
 fn Model.weigh(edit self, pick: Int, settings: Settings) -> Answer {
   var after = copy self
-  for edit seen in after.entries {
+  for edit seen in after.mentions {
     if seen.source.census == plain.censuses[pick] { seen.settings = settings }
   }
 
@@ -130,7 +130,7 @@ fn Model.weigh(edit self, pick: Int, settings: Settings) -> Answer {
 
 fn Model.correct(edit self, pick: Int, night: Night) -> Answer {
   var after = copy self
-  for edit seen in after.entries {
+  for edit seen in after.mentions {
     if seen.source.census == plain.censuses[pick] { seen.corrected_to = night }
   }
 
@@ -157,10 +157,10 @@ data NamedClash { reason: Text, mentions: [Side; 2] }
 data Refusal is Json { clash_count: Int, clashes: List<NamedClash> }
 
 fn Model.side(self, at: Int) -> Side {
-  (source, date) = (@entries[at].source, @entries[at].date())
+  (source, date) = (@mentions[at].source, @mentions[at].date())
   Side {
     id: at + 1,
-    birth_range: plain.birth_range([@entries[at]]),
+    birth_range: plain.birth_range([@mentions[at]]),
     document: ShownDocument { kind: source.kind, title: source.name, date },
   }
 }
@@ -171,12 +171,12 @@ fn Model.expect_clashes(self, group: [Int], refusal: Refusal) {
   for clash in refusal.clashes {
     (a, b) = (clash.mentions[0].id - 1, clash.mentions[1].id - 1)
     expect clash.mentions == [@side(a), @side(b)]
-    expect plain.broken_rules([@entries[a], @entries[b]]).has(clash.reason)
+    expect plain.broken_rules([@mentions[a], @mentions[b]]).has(clash.reason)
     named.push((min(a, b), max(a, b)))
   }
 
   clashing = group.flat_map(
-    a => group.filter(b => a < b and not is_possible([@entries[a], @entries[b]])).map(b => (a, b))
+    a => group.filter(b => a < b and not is_possible([@mentions[a], @mentions[b]])).map(b => (a, b))
   )
   expect named.sorted() == clashing.sorted() and refusal.clash_count == clashing.size
 }
@@ -185,9 +185,9 @@ fn Model.expect_answer(self, answer: Answer, reply: Reply) {
   match answer {
     :status(status) => expect reply.status() == status
     :conflict(code) => expect is_conflict(reply, code)
-    :contradiction(group, entries) => {
+    :contradiction(group, tried) => {
       expect is_conflict(reply, "contradiction")
-      Model { ..self, entries }.expect_clashes(group, json.decode<Refusal>(reply.body))
+      Model { ..self, mentions: tried }.expect_clashes(group, json.decode<Refusal>(reply.body))
     }
     :would_contradict(_) => expect answer.is_given_by(reply)
   }
@@ -207,7 +207,7 @@ data ShownMention is Json {
 data ShownPerson is Json { id: Int, birth_range: plain.Range, mentions: List<ShownMention> }
 
 fn Model.mention(self, at: Int) -> ShownMention {
-  (seen, side) = (@entries[at], @side(at))
+  (seen, side) = (@mentions[at], @side(at))
   ShownMention {
     id: side.id,
     name: seen.name.text,
@@ -232,7 +232,7 @@ fn Model.expect_page(self, by: TestClient, person: Int) {
   expect json.decode<ShownPerson>(shown.body) == ShownPerson {
     id: person,
     birth_range: plain.birth_range(evidence),
-    mentions: @held_by(person).sorted_by(at => @entries[at].date()).map(at => @mention(at)),
+    mentions: @held_by(person).sorted_by(at => @mentions[at].date()).map(at => @mention(at)),
   }
 
   expect ids(shown, "suggestions.items") == @suggestions(person)
@@ -275,7 +275,7 @@ fn Model.expect_rulings(self, by: TestClient, at: Int) {
 
 // ## The server against the model
 
-const entry_count = 10
+const mention_count = 10
 
 type SmallAge = Int where 0 <= it <= 5
 type SmallMargin = Int where 0 <= it <= 3
@@ -287,9 +287,9 @@ table Generation | years: Int {
   teenagers      | 14
 }
 
-fn Drawn.entry(self, generation: Generation) -> Entry {
+fn Drawn.mention(self, generation: Generation) -> Mention {
   age = @age.map(((years, margin)) => plain.Stated { years: generation.years + years, margin })
-  Entry { source: @source, age, name: @name }
+  Mention { source: @source, age, name: @name }
 }
 
 // A ruling's youngest age, and how many more years it allows.
@@ -304,7 +304,7 @@ type CensusPick = Int where 0 <= it < 3
 
 // An action picks one of the people so far, going round again if there are too few.
 type Pick = Int where 0 <= it < 6
-type Position = Int where 0 <= it < entry_count
+type Position = Int where 0 <= it < mention_count
 type Positions = List<Position> where it.size <= 5
 
 type Action =
@@ -376,7 +376,7 @@ fn Model.run(edit self, by: TestClient, actions: [Action]) {
   }
 
   expect shown_settings(by) == @settings and shown_dates(by) == @dates()
-  for at in 0..@entries.size {
+  for at in 0..@mentions.size {
     if not @withdrawn.has(at) { @expect_rulings(by, at) }
   }
 }
@@ -388,24 +388,24 @@ fn Model.new(
   drawn: [Drawn],
   firsts: [Position; 3],
 ) -> Model {
-  entries = drawn.map(one => one.entry(generation))
-  transcribe_all(by, entries)
+  added = drawn.map(one => one.mention(generation))
+  transcribe_all(by, added)
   people = List.filled_by(3, _ => individual(by, []))
-  var model = Model { generation, entries: copy entries, owners: entries.map(_ => none), people }
+  var model = Model { generation, mentions: copy added, owners: added.map(_ => none), people }
   model.run(by, List.filled_by(3, pick => Action.attach(pick, firsts[pick])))
   model
 }
 
 test "the server agrees with a plain model" (
   generation: Generation,
-  entries: [Drawn; entry_count],
+  drawn: [Drawn; mention_count],
   firsts: [Position; 3],
   actions: [Action; 30],
 ) {
   set_time_limit(5m)
   with_server(() => {
     rhys = researcher()
-    var model = Model(rhys, generation, entries, firsts)
+    var model = Model(rhys, generation, drawn, firsts)
     model.run(rhys, actions)
   })
 }
@@ -506,7 +506,7 @@ fn Model.race(edit self, by: TestClient, rounds: [[Racing; 3]]) {
       }
 
       if after.settings != settings or after.dates() != dates { return none }
-      kept = List.filled_by(@entries.size, at => at).filter(at => not after.withdrawn.has(at))
+      kept = List.filled_by(@mentions.size, at => at).filter(at => not after.withdrawn.has(at))
       if kept.map(at => after.mention(at)) == stored { some(after) } else { none }
     })
 
@@ -518,14 +518,14 @@ fn Model.race(edit self, by: TestClient, rounds: [[Racing; 3]]) {
 
 test "requests that race end as they would have one at a time" (
   generation: Generation,
-  entries: [Drawn; 5],
+  drawn: [Drawn; 5],
   firsts: [Contested; 3],
   rounds: [[Racing; 3]; 7],
 ) {
   set_time_limit(5m)
   with_server(() => {
     rhys = researcher()
-    var model = Model(rhys, generation, entries, [firsts[0], firsts[1], firsts[2]])
+    var model = Model(rhys, generation, drawn, [firsts[0], firsts[1], firsts[2]])
     model.race(rhys, rounds)
   })
 }
@@ -568,8 +568,9 @@ fn set_up(name: Str) -> Customer {
   folio = page(vera, census_id, name)
   _ = page(vera, census_id, "{name}'s spare")
   _ = page(rhys, census_id, "{name} senior's spare")
-  burial =
-    created(vera.post("/documents", scenes.entry_body("burial", "{name}'s burial", "1860-05-01")))
+  burial = created(
+    vera.post("/documents", scenes.register_body("burial", "{name}'s burial", "1860-05-01"))
+  )
 
   // The volunteer mustn't withdraw these two. They come first, since the test only tries a few
   // mentions, and stops at one that she may withdraw.
@@ -613,7 +614,7 @@ fn set_up(name: Str) -> Customer {
   _ = vera.get("{near}?within=9&after={vera.get("{near}?limit=1").text_at("next")}")
 
   // Its title is free again, so the test can copy the request that added it.
-  mistake = scenes.entry_body("baptism", "{name}'s mistake", "1820-09-10")
+  mistake = scenes.register_body("baptism", "{name}'s mistake", "1820-09-10")
   _ = vera.delete("/documents/{created(vera.post("/documents", mistake))}")
   Customer {
     people: [rhys, vera],

@@ -3,7 +3,7 @@ import tasks
 import server/scenarios
 import server/test_db
 import ./scenes {
-  attach, census, created, entry, individual, is_conflict, mention, page, researcher, test_keys,
+  attach, census, created, individual, is_conflict, mention, page, register, researcher, test_keys,
   volunteer, with_server,
 }
 
@@ -13,7 +13,7 @@ with Keys, keys.KeyChecks = test_keys()
 test "a mention reads back as it was typed, with the birth years that it allows" {
   with_server(() => {
     vera = volunteer()
-    burial = entry(vera, "burial", "1860-05-01")
+    burial = register(vera, "burial", "1860-05-01")
     added = vera.post(
       "/documents/{burial}/mentions",
       `{"name":" Zoë Quill","age":40,"age_margin":2,"text":"wife of Wm., \"abt 40\""}`,
@@ -34,7 +34,7 @@ test "a mention reads back as it was typed, with the birth years that it allows"
 test "a mention needs a document, a name and a possible age" {
   with_server(() => {
     vera = volunteer()
-    path = "/documents/{entry(vera, "baptism", "1820-01-01")}/mentions"
+    path = "/documents/{register(vera, "baptism", "1820-01-01")}/mentions"
     for body in [
       `{}`,
       `{"name":"A","age":-1}`,
@@ -52,7 +52,7 @@ test "a mention needs a document, a name and a possible age" {
 test "a mention's name may have 200 characters, and its text 2,000" {
   with_server(() => {
     vera = volunteer()
-    path = "/documents/{entry(vera, "baptism", "1820-01-01")}/mentions"
+    path = "/documents/{register(vera, "baptism", "1820-01-01")}/mentions"
     for (name, text, status) in [(200, 0, 201), (201, 0, 400), (1, 2000, 201), (1, 2001, 400)] {
       body = json.object().put("name", "é".repeat(name)).put("text", "é".repeat(text))
       expect vera.post(path, body.finish()).status() == status
@@ -71,7 +71,8 @@ test "a list's limit is from 1 to 100" {
 test "mentions are found by their document, or by part of a name" {
   with_server(() => {
     vera = volunteer()
-    (baptism, burial) = (entry(vera, "baptism", "1820-01-01"), entry(vera, "burial", "1860-05-01"))
+    (baptism, burial) =
+      (register(vera, "baptism", "1820-01-01"), register(vera, "burial", "1860-05-01"))
     _ = mention(vera, baptism, name: "Ann Quill")
     john = mention(vera, burial, name: "John Quill")
 
@@ -85,7 +86,7 @@ test "mentions are found by their document, or by part of a name" {
 test "a retry doesn't transcribe twice, even if a reply is lost" {
   with_server(() => {
     vera = volunteer()
-    path = "/documents/{entry(vera, "baptism", "1820-01-01")}/mentions"
+    path = "/documents/{register(vera, "baptism", "1820-01-01")}/mentions"
     retrying = vera.with_header("idempotency-key", "k")
     _ = simulate(only: [:lost_reply], () => retrying.post(path, `{"name":"Ann Quill"}`))
     expect retrying.post(path, `{"name":"Ann Quill"}`).status() == 201
@@ -96,7 +97,7 @@ test "a retry doesn't transcribe twice, even if a reply is lost" {
 test "an idempotency key is for one request from one account" {
   with_server(() => {
     (vera, viktor) = (volunteer(), volunteer("viktor"))
-    baptism = entry(vera, "baptism", "1820-01-01")
+    baptism = register(vera, "baptism", "1820-01-01")
     keyed = [vera, viktor].map(by => by.with_header("idempotency-key", "k"))
     first = mention(keyed[0], baptism)
     another = keyed[0].post("/documents/{baptism}/mentions", `{"name":"John Quill"}`)
@@ -112,7 +113,7 @@ test "a volunteer withdraws only their own work, and a researcher anyone's" {
   with_server(() => {
     (vera, viktor, rhys) = (volunteer(), volunteer("viktor"), researcher())
     for by in [vera, rhys] {
-      burial = entry(vera, "burial", "1860-05-01")
+      burial = register(vera, "burial", "1860-05-01")
       for path in ["/mentions/{mention(vera, burial)}", "/documents/{burial}"] {
         expect viktor.delete(path).status() == 403 and vera.get(path).status() == 200
         expect by.delete(path).status() == 204 and vera.get(path).status() == 404
@@ -125,7 +126,7 @@ test "a volunteer withdraws only their own work, and a researcher anyone's" {
 test "a volunteer's refused withdrawal leaves the mention and its entries" {
   with_server(() => {
     (vera, viktor, rhys) = (volunteer(), volunteer("viktor"), researcher())
-    burial = entry(vera, "burial", "1860-05-01")
+    burial = register(vera, "burial", "1860-05-01")
     (own, others, ruled_on) =
       (mention(vera, burial), mention(viktor, burial), mention(vera, burial))
     expect scenes.rule(rhys, ruled_on, 57, 62).status() == 201
@@ -164,7 +165,7 @@ test "nothing is withdrawn while something rests on it" {
 test "a mention that's attached and withdrawn at once is one or the other" {
   with_server(() => {
     rhys = researcher()
-    (buried, ann) = (mention(rhys, entry(rhys, "burial", "1860-05-01")), individual(rhys, []))
+    (buried, ann) = (mention(rhys, register(rhys, "burial", "1860-05-01")), individual(rhys, []))
     statuses = simulate(only: [], () => tasks.map_index(2, i => {
       if i == 0 {
         attach(rhys, ann, buried).status()

@@ -1,7 +1,7 @@
 import keys
 import server/scenarios
 import ./scenes {
-  attach, census, detach, entry, individual, mention, merge, missed, page, researcher, rule,
+  attach, census, detach, individual, mention, merge, missed, page, register, researcher, rule,
   set_ages, suggested, test_keys, volunteer, with_server,
 }
 
@@ -12,7 +12,7 @@ test "a near miss is the mention with how far out it is, until a ruling makes it
   with_server(() => {
     (rhys, vera) = (researcher(), volunteer())
     ann = individual(rhys, [mention(rhys, page(rhys, census(rhys, "1851-03-30")), 30)])
-    buried = mention(rhys, entry(rhys, "burial", "1880-02-02"), 62)
+    buried = mention(rhys, register(rhys, "burial", "1880-02-02"), 62)
     expect vera.get("/individuals/{ann}/near_misses").json_at("items.0")
       == vera.get("/mentions/{buried}").body.trim_suffix("}") + `,"years_out":2}`
     expect missed(vera, ann, 2) == [(buried, 2)] and missed(vera, ann, 1).is_empty()
@@ -31,13 +31,13 @@ test "near misses that share a name come first, and then the nearest" {
     ) else panic("there are three")
     ann = individual(rhys, [
       mention(rhys, in_1851, 30),
-      mention(rhys, entry(rhys, "burial", "1880-02-02")),
+      mention(rhys, register(rhys, "burial", "1880-02-02")),
     ])
 
     mary = mention(rhys, in_1861, 42, "Mary Quill")
     (aged_47, aged_45) = (mention(rhys, in_1861, 47), mention(rhys, in_1861, 45))
     aged_38 = mention(rhys, in_1861, 38)
-    baptised = mention(rhys, entry(rhys, "baptism", "1818-03-01"))
+    baptised = mention(rhys, register(rhys, "baptism", "1818-03-01"))
     _ = mention(rhys, in_1851, 32)
     _ = mention(rhys, in_1881, 58)
 
@@ -58,7 +58,7 @@ test "near misses that share a name come first, and then the nearest" {
 test "a near miss may be from 1 to 20 years out, on either side" {
   with_server(() => {
     rhys = researcher()
-    baptism = entry(rhys, "baptism", "1860-05-01")
+    baptism = register(rhys, "baptism", "1860-05-01")
     ann = individual(rhys, [mention(rhys, baptism, 30)])
     found = [8, 9, 51, 52].map(age => mention(rhys, baptism, age))
     expect missed(rhys, ann, 20) == [(found[1], 20), (found[2], 20)]
@@ -73,7 +73,7 @@ test "a near miss may be from 1 to 20 years out, on either side" {
 test "someone with no mentions has no near misses, and nor does someone with the most allowed" {
   with_server(() => {
     rhys = researcher()
-    baptism = entry(rhys, "baptism", "1820-09-10")
+    baptism = register(rhys, "baptism", "1820-09-10")
     found = List.filled_by(200, _ => mention(rhys, baptism, 0))
     too_old = mention(rhys, baptism, 2)
     expect missed(rhys, individual(rhys, [])).is_empty()

@@ -2,7 +2,7 @@
 // the server, so that tests can compare the two.
 import json { Json }
 import server/scenarios { Reply, TestClient }
-import ./scenes { census_body, created, entry_body, page_body }
+import ./scenes { census_body, created, page_body, register_body }
 
 // They're close together, so that mentions often clash and often only just fit. The two pages are
 // of one census, and its rival is another that was taken on the same night. The distant baptism is
@@ -53,7 +53,7 @@ pub table Name | text: Str      | reads_as: Str {
   curly_john   | "John O’Quill" | "john o'quill"
 }
 
-pub data Entry {
+pub data Mention {
   source: Source,
   age: Stated?,
   name: Name = :ann,
@@ -62,9 +62,9 @@ pub data Entry {
   corrected_to: Night? = none,
 }
 
-pub fn Entry.date(self) -> Text { @corrected_to?.date() else @source.date() }
+pub fn Mention.date(self) -> Text { @corrected_to?.date() else @source.date() }
 
-fn Entry.allows(self, born: Int) -> Bool {
+fn Mention.allows(self, born: Int) -> Bool {
   year = @corrected_to?.year else @source.year
   [year - born, year - born - 1].any(age => {
     if @ruled is some(ruled) { return ruled.youngest <= age <= ruled.oldest }
@@ -75,23 +75,23 @@ fn Entry.allows(self, born: Int) -> Bool {
   })
 }
 
-// No entry allows a year outside these.
+// No mention allows a year outside these.
 const years_to_try: List<Int> = List.filled_by(270, i => 1590 + i)
 
-fn birth_years(group: [Entry]) -> List<Int> {
+fn birth_years(group: [Mention]) -> List<Int> {
   years_to_try.filter(year => group.all(seen => seen.allows(year)))
 }
 
 pub data Range is Json { earliest: Int?, latest: Int? }
 
-pub fn birth_range(group: [Entry]) -> Range {
+pub fn birth_range(group: [Mention]) -> Range {
   if group.is_empty() { return Range { earliest: none, latest: none } }
   years = birth_years(group)
   Range { earliest: years[0], latest: years[years.size - 1] }
 }
 
 // Returns the name of each rule that one person with these mentions would break.
-pub fn broken_rules(group: [Entry]) -> List<Text> {
+pub fn broken_rules(group: [Mention]) -> List<Text> {
   var broken = List<Text>()
   counted_in = group.filter(seen => seen.source.kind == "census").map(seen => seen.source.census)
   if Set.of(counted_in).size < counted_in.size { broken.push("same_census") }
@@ -105,67 +105,67 @@ pub fn broken_rules(group: [Entry]) -> List<Text> {
   broken
 }
 
-pub fn is_possible(group: [Entry]) -> Bool { broken_rules(group).is_empty() }
+pub fn is_possible(group: [Mention]) -> Bool { broken_rules(group).is_empty() }
 
 // Each source with no age, and with a spread of ages and margins.
-pub fn every_entry() -> List<Entry> {
-  var entries = List<Entry>()
+pub fn every_mention() -> List<Mention> {
+  var mentions = List<Mention>()
   for source in Source.all {
-    entries.push(Entry { source, age: none })
+    mentions.push(Mention { source, age: none })
     for years in [0, 1, 2, 5] {
       for margin in [0, 1, 3] {
-        entries.push(Entry { source, age: Stated { years, margin } })
+        mentions.push(Mention { source, age: Stated { years, margin } })
       }
     }
   }
 
-  entries
+  mentions
 }
 
 // Ages in one census on each side of the rule for rounding, and rulings that go against what's
 // stated.
-pub fn weighed_entries(settings: Settings) -> List<Entry> {
+pub fn weighed_mentions(settings: Settings) -> List<Mention> {
   stated = [10, 15, 16, 20].flat_map(years => [0, 3].map(margin => some(Stated { years, margin })))
-  unruled = (stated + [none]).map(age => Entry { source: :first_page, age, settings })
+  unruled = (stated + [none]).map(age => Mention { source: :first_page, age, settings })
   unruled
-    + unruled.last_items(2).map(seen => Entry { ..seen, ruled: Ruled { youngest: 3, oldest: 5 } })
+    + unruled.last_items(2).map(seen => Mention { ..seen, ruled: Ruled { youngest: 3, oldest: 5 } })
 }
 
-// A baptism at each age that could be near one of `weighed_entries`.
-pub fn yardsticks() -> List<Entry> {
-  List.filled_by(30, years => Entry { source: :late_baptism, age: Stated { years, margin: 0 } })
+// A baptism at each age that could be near one of `weighed_mentions`.
+pub fn yardsticks() -> List<Mention> {
+  List.filled_by(30, years => Mention { source: :late_baptism, age: Stated { years, margin: 0 } })
 }
 
-fn Entry.shares_a_name_with(self, evidence: [Entry]) -> Bool {
+fn Mention.shares_a_name_with(self, evidence: [Mention]) -> Bool {
   (evidence.map(seen => seen.name) + [Name.ann]).any(name => name.reads_as == @name.reads_as)
 }
 
-// Returns the ids of the `free` entries that should be suggested for an Ann Quill, best first.
-pub fn suggestions(evidence: [Entry], entries: [Entry], free: [Int]) -> List<Int> {
+// Returns the ids of the `free` mentions that should be suggested for an Ann Quill, best first.
+pub fn suggestions(evidence: [Mention], mentions: [Mention], free: [Int]) -> List<Int> {
   free
-    .filter(at => is_possible(evidence + [entries[at]]))
-    .sorted_by(at => (not entries[at].shares_a_name_with(evidence), entries[at].age is none, at))
+    .filter(at => is_possible(evidence + [mentions[at]]))
+    .sorted_by(at => (not mentions[at].shares_a_name_with(evidence), mentions[at].age is none, at))
     .map(at => at + 1)
 }
 
-// Returns the id of each of the `free` entries that's a near miss for an Ann Quill, best first, and
-// how many years out it is.
+// Returns the id of each of the `free` mentions that's a near miss for an Ann Quill, best first,
+// and how many years out it is.
 pub fn near_misses(
-  evidence: [Entry],
-  entries: [Entry],
+  evidence: [Mention],
+  mentions: [Mention],
   free: [Int],
   reach: Int,
 ) -> List<(Int, Int)> {
   theirs = birth_years(evidence)
   free
-    .filter(at => broken_rules(evidence + [entries[at]]) == ["no_common_birth_year"])
+    .filter(at => broken_rules(evidence + [mentions[at]]) == ["no_common_birth_year"])
     .map(at => {
       distances =
-        birth_years([entries[at]]).flat_map(year => theirs.map(other => (year - other).abs()))
+        birth_years([mentions[at]]).flat_map(year => theirs.map(other => (year - other).abs()))
       (at, distances.min() else panic("each allows some year"))
     })
     .filter(((_, years_out)) => years_out <= reach)
-    .sorted_by(((at, years_out)) => (not entries[at].shares_a_name_with(evidence), years_out, at))
+    .sorted_by(((at, years_out)) => (not mentions[at].shares_a_name_with(evidence), years_out, at))
     .map(((at, years_out)) => (at + 1, years_out))
 }
 
@@ -174,8 +174,8 @@ pub fn Settings.send(self, by: TestClient, census: Str) -> Reply {
   scenes.set_ages(by, census_id, @margin, @rounded_down)
 }
 
-// Adds every source, with its name as its title, and then the entries. They get the ids from 1 up.
-pub fn transcribe_all(by: TestClient, entries: [Entry]) {
+// Adds every source, with its name as its title, and then the mentions. They get the ids from 1 up.
+pub fn transcribe_all(by: TestClient, mentions: [Mention]) {
   var census_ids = Map<Text, Int>()
   var document_ids = List<Int>()
   for source in Source.all {
@@ -186,13 +186,13 @@ pub fn transcribe_all(by: TestClient, entries: [Entry]) {
       )
       page_body(source.name, census_id)
     } else {
-      entry_body(source.kind, source.name, source.date())
+      register_body(source.kind, source.name, source.date())
     }
 
     document_ids.push(created(by.post("/documents", body)))
   }
 
-  for at, seen in entries {
+  for at, seen in mentions {
     var body = json.object().put("name", seen.name.text)
     if seen.age is some(age) {
       body = body.put("age", age.years).put("age_margin", age.margin)

@@ -3,8 +3,8 @@ import tasks
 import server/scenarios { TestClient, wait }
 import server/test_db
 import ./scenes {
-  attach, census, created, detach, entry, individual, is_conflict, lift, mention, merge, page,
-  range_in, researcher, rule, set_ages, suggested, test_keys, volunteer, with_server,
+  attach, census, created, detach, individual, is_conflict, lift, mention, merge, page, range_in,
+  register, researcher, rule, set_ages, suggested, test_keys, volunteer, with_server,
 }
 
 with scenarios
@@ -13,7 +13,7 @@ with Keys, keys.KeyChecks = test_keys()
 // Returns a person who's born in 1820 or 1821, and an unattached burial that says 1817 or 1818.
 fn ann_and_her_burial(by: TestClient) -> (Int, Int) {
   ann = individual(by, [mention(by, page(by, census(by, "1851-03-30")), 30)])
-  (ann, mention(by, entry(by, "burial", "1880-02-02"), 62))
+  (ann, mention(by, register(by, "burial", "1880-02-02"), 62))
 }
 
 fn entry_count(by: TestClient, mention_id: Int) -> Int {
@@ -77,7 +77,7 @@ test "a ruling or a lift is refused if it leaves no birth year, and entries foll
 test "a ruling outranks a missing age, a margin and a census's settings, but not the other rules" {
   with_server(() => {
     rhys = researcher()
-    baptised = rule(rhys, mention(rhys, entry(rhys, "baptism", "1820-09-10")), 0, 1)
+    baptised = rule(rhys, mention(rhys, register(rhys, "baptism", "1820-09-10")), 0, 1)
     expect range_in(baptised) == (1818, 1820) and baptised.json_at("age") == "null"
 
     census_id = census(rhys, "1841-06-06")
@@ -93,7 +93,7 @@ test "a ruling outranks a missing age, a margin and a census's settings, but not
     expect rule(rhys, counted, 0, 200).status() == 201
     for (document_id, reason) in [
       (folio, "same_census"),
-      (entry(rhys, "burial", "1841-06-05"), "alive_after_burial"),
+      (register(rhys, "burial", "1841-06-05"), "alive_after_burial"),
     ] {
       ann = individual(rhys, [mention(rhys, document_id, 20)])
       expect attach(rhys, ann, counted).text_at("clashes.0.reason") == reason
@@ -127,7 +127,7 @@ test "any account pages through a mention's own entries, oldest first, with who 
 test "only a researcher rules or lifts, with a reason, and with both ages or neither" {
   with_server(() => {
     (rhys, vera) = (researcher(), volunteer())
-    buried = mention(vera, entry(vera, "burial", "1880-02-02"), 62)
+    buried = mention(vera, register(vera, "burial", "1880-02-02"), 62)
     expect is_conflict(lift(rhys, buried), "no_ruling")
     expect rule(rhys, buried, 0, 200, "é".repeat(2000)).status() == 201
     expect rule(vera, buried, 57, 62).status() == 403 and lift(vera, buried).status() == 403
@@ -210,7 +210,7 @@ test "when three rulings are made at once, the one that's listed last decides" {
 test "only a researcher withdraws a mention that has entries, and they go with it" {
   with_server(() => {
     (rhys, vera) = (researcher(), volunteer())
-    burial = entry(vera, "burial", "1880-02-02")
+    burial = register(vera, "burial", "1880-02-02")
     (buried, untouched) = (mention(vera, burial, 62), mention(vera, burial, 62))
     expect rule(rhys, buried, 57, 62).status() == 201
     expect vera.delete("/mentions/{buried}").status() == 403
@@ -236,7 +236,7 @@ test "only a researcher withdraws a mention that has entries, and they go with i
 test "when a volunteer withdraws a mention as it's ruled on, one of the two succeeds" {
   with_server(() => {
     (rhys, vera) = (researcher(), volunteer())
-    buried = mention(vera, entry(vera, "burial", "1880-02-02"), 62)
+    buried = mention(vera, register(vera, "burial", "1880-02-02"), 62)
     statuses = simulate(only: [], () => tasks.map_index(2, i => {
       if i == 0 { rule(rhys, buried, 57, 62) } else { vera.delete("/mentions/{buried}") }
     })).map(reply => reply.status())

@@ -103,7 +103,7 @@ pub fn page_body(title: Str, census_id: Int) -> Text {
     .finish()
 }
 
-pub fn entry_body(kind: Str, title: Str, date: Str) -> Text {
+pub fn register_body(kind: Str, title: Str, date: Str) -> Text {
   json.object()
     .put("kind", kind)
     .put("title", title)
@@ -112,9 +112,9 @@ pub fn entry_body(kind: Str, title: Str, date: Str) -> Text {
     .finish()
 }
 
-// Adds a baptism or a burial.
-pub fn entry(by: TestClient, kind: Str, date: Str) -> Int {
-  created(by.post("/documents", entry_body(kind, "The {kind} of {date}", date)))
+// Adds a document of one day's baptisms or burials.
+pub fn register(by: TestClient, kind: Str, date: Str) -> Int {
+  created(by.post("/documents", register_body(kind, "The {kind} of {date}", date)))
 }
 
 pub fn mention(by: TestClient, document_id: Int, age: Int? = none, name: Str = "Ann Quill") -> Int {

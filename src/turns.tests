@@ -2,7 +2,7 @@ import keys
 import tasks
 import server/scenarios { anonymous, wait }
 import server/test_db
-import ./scenes { admin, census_body, entry, mention, test_keys, volunteer, with_server }
+import ./scenes { admin, census_body, mention, register, test_keys, volunteer, with_server }
 
 with scenarios
 with Keys, keys.KeyChecks = test_keys()
@@ -10,7 +10,8 @@ with Keys, keys.KeyChecks = test_keys()
 test "each kind of caller's write waits for its turn and then succeeds, and a read doesn't wait" {
   with_server(() => {
     vera = volunteer()
-    (burial, spare) = (entry(vera, "burial", "1860-05-01"), entry(vera, "burial", "1860-05-02"))
+    (burial, spare) =
+      (register(vera, "burial", "1860-05-01"), register(vera, "burial", "1860-05-02"))
     buried = mention(vera, burial)
     write = each(
       admin().new_request("POST", "/individuals", `{"name":"Ann Quill"}`),
@@ -41,7 +42,7 @@ test "each kind of caller's write waits for its turn and then succeeds, and a re
 test "those who are slow to send a write hold up nobody else's" {
   with_server(() => {
     (vera, slowly) = (volunteer(), admin().with_slow_body(20s))
-    burial = entry(vera, "burial", "1860-05-01")
+    burial = register(vera, "burial", "1860-05-01")
     _ = tasks.map_index(max_writers + 2, at => {
       if at > 0 {
         expect slowly.post("/censuses", census_body("East {at}", "1851-03-30")).status() == 201
