@@ -1,10 +1,10 @@
 import keys
-import tasks
-import server/scenarios { TestClient }
+import server/scenarios { Reply, TestClient }
 import server/test_db
 import ./scenes {
-  attach, census, census_body, created, detach, ids, individual, is_conflict, mention, missed, page,
-  range_in, register, researcher, set_ages, set_date, suggested, test_keys, volunteer, with_server,
+  at_once, attach, census, census_body, created, detach, ids, individual, is_conflict, mention,
+  missed, page, range_in, register, researcher, set_ages, set_date, suggested, test_keys, volunteer,
+  with_server,
 }
 
 with scenarios
@@ -145,6 +145,15 @@ test "only a researcher sets a census's ages, and has to give both settings" {
   })
 }
 
+// An attachment and a change to a census can't both stand, so whichever came second is refused.
+fn expect_one_refused(attached: Reply, changed: Reply) {
+  if attached.status() == 200 {
+    expect is_conflict(changed, "would_contradict")
+  } else {
+    expect is_conflict(attached, "contradiction") and changed.status() == 200
+  }
+}
+
 test "when a mention is attached as its census stops being rounded down, one of the two succeeds" {
   with_server(() => {
     rhys = researcher()
@@ -153,15 +162,9 @@ test "when a mention is attached as its census stops being rounded down, one of 
     counted = mention(rhys, page(rhys, census_id), 20)
     expect set_ages(rhys, census_id, 0, true).status() == 200
 
-    replies = simulate(only: [], () => tasks.map_index(2, i => {
-      if i == 0 { attach(rhys, ann, counted) } else { set_ages(rhys, census_id, 0, false) }
-    }))
-
-    if replies[0].status() == 200 {
-      expect is_conflict(replies[1], "would_contradict")
-    } else {
-      expect is_conflict(replies[0], "contradiction") and replies[1].status() == 200
-    }
+    (attached, changed) =
+      at_once(() => attach(rhys, ann, counted), () => set_ages(rhys, census_id, 0, false))
+    expect_one_refused(attached, changed)
   })
 }
 
@@ -294,15 +297,12 @@ test "a page that's added as the date is corrected has the corrected date" {
   with_server(() => {
     (rhys, vera) = (researcher(), volunteer())
     census_id = census(rhys, "1815-03-30")
-    replies = simulate(only: [], () => tasks.map_index(2, i => {
-      if i == 0 {
-        set_date(rhys, census_id, "1851-03-30")
-      } else {
-        vera.post("/documents", scenes.page_body("Folio 1", census_id))
-      }
-    }))
+    (corrected, added) = at_once(
+      () => set_date(rhys, census_id, "1851-03-30"),
+      () => vera.post("/documents", scenes.page_body("Folio 1", census_id)),
+    )
 
-    expect replies.map(reply => reply.status()) == [200, 201]
+    expect corrected.status() == 200 and added.status() == 201
     expect dates(rhys, "/documents") == ["1851-03-30"]
   })
 }
@@ -351,14 +351,8 @@ test "when a burial is attached as the census is moved past it, one of the two s
     ann = individual(rhys, [mention(rhys, page(rhys, census_id))])
     buried = mention(rhys, register(rhys, "burial", "1840-02-02"))
 
-    replies = simulate(only: [], () => tasks.map_index(2, i => {
-      if i == 0 { attach(rhys, ann, buried) } else { set_date(rhys, census_id, "1851-03-30") }
-    }))
-
-    if replies[0].status() == 200 {
-      expect is_conflict(replies[1], "would_contradict")
-    } else {
-      expect is_conflict(replies[0], "contradiction") and replies[1].status() == 200
-    }
+    (attached, changed) =
+      at_once(() => attach(rhys, ann, buried), () => set_date(rhys, census_id, "1851-03-30"))
+    expect_one_refused(attached, changed)
   })
 }

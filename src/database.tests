@@ -2,7 +2,6 @@
 import keys
 import sql
 import server/scenarios
-import server/test_db
 import ./plain
 import ./scenes { census, individual, mention, page, register, researcher, test_keys, with_server }
 
@@ -11,12 +10,7 @@ with Keys, keys.KeyChecks = test_keys()
 
 // Returns what the database says against one transaction, or none if it's saved.
 fn objection(statements: [sql.Statement]) -> Text? {
-  with db.Pool = db.new_pool(), db.Db = test_db.of_scene() {
-    db.transaction(tx => for statement in statements { tx.execute(statement) }) catch e {
-      return e.operator_message()
-    }
-  }
-
+  scenes.execute(statements) catch e { return e.operator_message() }
   none
 }
 

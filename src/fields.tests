@@ -33,17 +33,15 @@ fn Unique.add(self, name: Str) -> Reply {
 // The first release's keys kept apostrophes, and the space between words, as they were typed.
 fn Unique.add_as_first_release(self, name: Str) {
   key = unicode.name_key(name)
-  with db.Pool = db.new_pool(), db.Db = test_db.of_scene() {
-    db.transaction(tx => match self {
-      :census_name => tx.execute("""
-        insert into census (name, name_key, date) values ({name}, {key}, '1851-03-30')
-        """)
-      :document_title => tx.execute("""
-        insert into document (kind, title, title_key, place, date, added_by)
-        values ('burial', {name}, {key}, 'Alderby', '1851-03-30', 1)
-        """)
-    })
+  adding: sql.Statement = match self {
+    :census_name => "insert into census (name, name_key, date) values ({name}, {key}, '1851-03-30')"
+    :document_title => """
+      insert into document (kind, title, title_key, place, date, added_by)
+      values ('burial', {name}, {key}, 'Alderby', '1851-03-30', 1)
+      """
   }
+
+  scenes.execute([adding])
 }
 
 test "an apostrophe's shape doesn't make a name new, but an accent does" {
@@ -177,18 +175,16 @@ fn with_people(names: [Text], are_old: Bool, scene: fn()) {
 
 fn save_with_old_keys(names: [Text]) {
   old_keys = names.map(name => unicode.name_key(name))
-  with db.Pool = db.new_pool(), db.Db = test_db.of_scene() {
-    db.transaction(tx => {
-      tx.execute("""
-        insert into individual (name, name_key)
-        select * from unnest({names}::text[], {old_keys}::text[])
-        """)
-      tx.execute("""
-        insert into mention (document_id, name, name_key, age, age_margin, text, added_by)
-        select 1, name, name_key, 0, 0, '', 1 from individual order by id
-        """)
-    })
-  }
+  scenes.execute([
+    """
+      insert into individual (name, name_key)
+      select * from unnest({names}::text[], {old_keys}::text[])
+      """,
+    """
+      insert into mention (document_id, name, name_key, age, age_margin, text, added_by)
+      select 1, name, name_key, 0, 0, '', 1 from individual order by id
+      """,
+  ])
 }
 
 test "a search ignores case, accents and an apostrophe's shape, but not spacing or spelling" {

@@ -1,10 +1,9 @@
 import keys
-import tasks
 import server/scenarios
 import server/test_db
 import ./scenes {
-  attach, census, created, individual, is_conflict, mention, page, register, researcher, test_keys,
-  volunteer, with_server,
+  at_once, attach, census, created, individual, is_conflict, mention, page, register, researcher,
+  test_keys, volunteer, with_server,
 }
 
 with scenarios
@@ -166,15 +165,10 @@ test "a mention that's attached and withdrawn at once is one or the other" {
   with_server(() => {
     rhys = researcher()
     (buried, ann) = (mention(rhys, register(rhys, "burial", "1860-05-01")), individual(rhys, []))
-    statuses = simulate(only: [], () => tasks.map_index(2, i => {
-      if i == 0 {
-        attach(rhys, ann, buried).status()
-      } else {
-        rhys.delete("/mentions/{buried}").status()
-      }
-    }))
+    (attached, withdrawn) =
+      at_once(() => attach(rhys, ann, buried), () => rhys.delete("/mentions/{buried}"))
 
     kept = rhys.get("/individuals/{ann}").int_at("mentions.size")
-    expect (statuses[0], statuses[1], kept) is (200, 409, 1) | (404, 204, 0)
+    expect (attached.status(), withdrawn.status(), kept) is (200, 409, 1) | (404, 204, 0)
   })
 }

@@ -3,8 +3,8 @@ import tasks
 import server/scenarios { TestClient, wait }
 import server/test_db
 import ./scenes {
-  attach, census, created, detach, individual, is_conflict, lift, mention, merge, page, range_in,
-  register, researcher, rule, set_ages, suggested, test_keys, volunteer, with_server,
+  at_once, attach, census, created, detach, individual, is_conflict, lift, mention, merge, page,
+  range_in, register, researcher, rule, set_ages, suggested, test_keys, volunteer, with_server,
 }
 
 with scenarios
@@ -185,12 +185,9 @@ test "when a mention is attached as its ruling is lifted, one of the two succeed
     (ann, buried) = ann_and_her_burial(rhys)
     expect rule(rhys, buried, 57, 62).status() == 201
 
-    replies = simulate(only: [], () => tasks.map_index(2, i => {
-      if i == 0 { attach(rhys, ann, buried) } else { lift(rhys, buried) }
-    }))
-
-    expect (replies[0].status(), replies[1].status()) is (200, 409) | (409, 201)
-    expect replies.any(reply => is_conflict(reply, "contradiction"))
+    (attached, lifted) = at_once(() => attach(rhys, ann, buried), () => lift(rhys, buried))
+    expect (attached.status(), lifted.status()) is (200, 409) | (409, 201)
+    expect is_conflict(attached, "contradiction") or is_conflict(lifted, "contradiction")
   })
 }
 
@@ -237,10 +234,8 @@ test "when a volunteer withdraws a mention as it's ruled on, one of the two succ
   with_server(() => {
     (rhys, vera) = (researcher(), volunteer())
     buried = mention(vera, register(vera, "burial", "1880-02-02"), 62)
-    statuses = simulate(only: [], () => tasks.map_index(2, i => {
-      if i == 0 { rule(rhys, buried, 57, 62) } else { vera.delete("/mentions/{buried}") }
-    })).map(reply => reply.status())
-
-    expect (statuses[0], statuses[1]) is (201, 403) | (404, 204)
+    (ruled, withdrawn) =
+      at_once(() => rule(rhys, buried, 57, 62), () => vera.delete("/mentions/{buried}"))
+    expect (ruled.status(), withdrawn.status()) is (201, 403) | (404, 204)
   })
 }

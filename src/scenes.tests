@@ -2,6 +2,8 @@
 // network and clock.
 import json { Json }
 import keys { FakeKeys }
+import sql
+import tasks
 import server/db { Schema }
 import server/scenarios { Reply, TestClient, as_user }
 import server/test_db
@@ -16,6 +18,23 @@ pub fn test_keys() -> FakeKeys {
 }
 
 pub fn with_server(scene: fn()) { test_db.run(main.main, database.Migrations.steps, scene) }
+
+// Goes round the routes, and sends these to the scene's database in one transaction. A test that
+// calls a module's own functions has to open the database itself, since a closure doesn't see a
+// helper's `with`.
+pub fn execute(statements: [sql.Statement]) {
+  with db.Pool = db.new_pool(), db.Db = test_db.of_scene() {
+    db.transaction(tx => for statement in statements { tx.execute(statement) })
+  }
+}
+
+// Sends two requests at once. The test is run again for each order of their steps that's tried.
+pub fn at_once(
+  first: concurrent fn() -> Reply,
+  second: concurrent fn() -> Reply,
+) -> (Reply, Reply) {
+  simulate(only: [], () => tasks.all(first, second))
+}
 
 pub fn with_token(name: Str, token: Str) -> TestClient {
   as_user(name).with_header("authorization", "Bearer {token}")

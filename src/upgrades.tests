@@ -54,10 +54,7 @@ test "a study with too long a life is left as it is, until a researcher puts it 
     expect refusal_to_start().contains("7001")
     expect test_db.read_rows() == before
 
-    with db.Pool = db.new_pool(), db.Db = test_db.of_scene() {
-      db.transaction(tx => tx.must_change("delete from attachment where mention_id = 2"))
-    }
-
+    scenes.execute(["delete from attachment where mention_id = 2"])
     upgrade()
     expect admin().get("/individuals/7001").json_at("birth_range")
       == `{"earliest":1474,"latest":1600}`
@@ -81,14 +78,7 @@ test "a refusal to start gives the first fifty who are ruled out, and nobody els
   with_old_study([baptism_and_burials, crowd], () => {
     expect refusal_to_start().contains("{List.filled_by(50, at => 2 * at + 1)}")
 
-    with db.Pool = db.new_pool(), db.Db = test_db.of_scene() {
-      db.transaction(
-        tx => tx.must_change(
-          "delete from attachment where mention_id > 1000 and mention_id % 2 = 1"
-        )
-      )
-    }
-
+    scenes.execute(["delete from attachment where mention_id > 1000 and mention_id % 2 = 1"])
     upgrade()
     for id in [2, 4] {
       expect admin().get("/individuals/{id}").int_at("birth_range.latest") == 1600
@@ -219,12 +209,7 @@ test "someone who relies on a weighed age isn't blamed when a later upgrade fail
     expect scenes.attach(admin(), 1, 4).status() == 200
     kill()
 
-    with db.Pool = db.new_pool(), db.Db = test_db.of_scene() {
-      db.transaction(
-        tx => tx.must_change("update st_step set name = 'from_the_future' where blocks_rollback")
-      )
-    }
-
+    scenes.execute(["update st_step set name = 'from_the_future' where blocks_rollback"])
     refusal = refusal_to_start()
     expect refusal.contains("from_the_future") and not refusal.contains("no birth year")
   })
