@@ -1,8 +1,10 @@
-// The tables, and the rules that the database keeps.
+// The migrations, which are the history of the tables. enforced.stet says what the database
+// enforces today, and each rule that's written out here has since been dropped.
 import sql
 import server/db
 import server/db_rules
 import server/idempotency_sql
+import ./enforced
 
 // A pattern for a run of Unicode's white space. What `\s` matches depends on the database's locale.
 // Migrations have this and the next four in them, so they can't be edited.
@@ -122,37 +124,12 @@ pub Migrations is db.Schema {
         """,
     ),
 
-    // No route should ever break these. They also stop one that's added later, or another program.
     db_rules.on_update("census_is_final", "census", "false"),
     db_rules.on_update("document_is_final", "document", "false"),
     db_rules.on_update("mention_is_final", "mention", "false"),
-    db_rules.always(
-      "merge_leaves_no_mention",
-      "individual",
-      "merged_into is null or not exists (select 1 from attachment a where a.individual_id = individual.id)",
-    ),
-    db_rules.always(
-      "once_in_each_census",
-      "individual",
-      """
-        (select count(d.census_id) = count(distinct d.census_id)
-        from attachment a
-        join mention m on m.id = a.mention_id
-        join document d on d.id = m.document_id
-        where a.individual_id = individual.id)
-        """,
-    ),
-    db_rules.always(
-      "never_after_burial",
-      "individual",
-      """
-        (select coalesce(max(d.date) <= min(case when d.kind = 'burial' then d.date end), true)
-        from attachment a
-        join mention m on m.id = a.mention_id
-        join document d on d.id = m.document_id
-        where a.individual_id = individual.id)
-        """,
-    ),
+    enforced.merge_leaves_no_mention,
+    enforced.once_in_each_census,
+    enforced.never_after_burial,
     db_rules.always(
       "has_a_birth_year",
       "individual",
@@ -167,20 +144,8 @@ pub Migrations is db.Schema {
         where a.individual_id = individual.id)
         """,
     ),
-    db_rules.on_update(
-      "moves_only_by_merge",
-      "attachment",
-      """
-        new.mention_id = old.mention_id and exists (
-          select 1 from individual i
-          where i.id = old.individual_id and i.merged_into = new.individual_id)
-        """,
-    ),
-    db_rules.on_delete(
-      "merge_loses_no_mention",
-      "attachment",
-      "not exists (select 1 from individual i where i.id = old.individual_id and i.merged_into is not null)",
-    ),
+    enforced.moves_only_by_merge,
+    enforced.merge_loses_no_mention,
 
     // A mention with no age allows 0 to 125. If a saved individual breaks this, the step fails and
     // changes nothing, and upgrades.stet says who. No later step has run by then.
@@ -265,39 +230,10 @@ pub Migrations is db.Schema {
           foreign key (mention_id, ruling_id) references ruling on delete cascade)
         """,
     ),
-    db_rules.on_update("ruling_is_final", "ruling", "false"),
-    db_rules.on_delete(
-      "ruling_stays_with_its_mention",
-      "ruling",
-      "not exists (select 1 from mention m where m.id = old.mention_id)",
-    ),
-    db_rules.always(
-      "latest_ruling_decides",
-      "ruling",
-      "exists (select 1 from latest_ruling l where l.mention_id = ruling.mention_id and l.ruling_id >= ruling.id)",
-    ),
-    db_rules.always(
-      "has_a_birth_year_as_weighed",
-      "individual",
-      """
-        (select coalesce(
-          max(date_part('year', d.date) - 1 - coalesce(
-            r.oldest,
-            m.age + greatest(m.age_margin, c.margin)
-              + case when c.rounded_down and m.age >= 15 and m.age % 5 = 0 then 4 else 0 end,
-            125))
-            <= min(date_part('year', d.date) - coalesce(
-              r.youngest, greatest(m.age - greatest(m.age_margin, c.margin), 0))),
-          true)
-        from attachment a
-        join mention m on m.id = a.mention_id
-        join document d on d.id = m.document_id
-        left join census c on c.id = d.census_id
-        left join latest_ruling l on l.mention_id = m.id
-        left join ruling r on r.mention_id = m.id and r.id = l.ruling_id
-        where a.individual_id = individual.id)
-        """,
-    ),
+    enforced.ruling_is_final,
+    enforced.ruling_stays_with_its_mention,
+    enforced.latest_ruling_decides,
+    enforced.has_a_birth_year_as_weighed,
     db_rules.drop("has_a_birth_year_within_125"),
 
     // A census's date can be corrected. This key takes its pages along, and refuses a page any
@@ -311,22 +247,9 @@ pub Migrations is db.Schema {
             references census (id, date) on update cascade
         """,
     ),
-    db_rules.on_update(
-      "document_is_final_but_for_a_census_date",
-      "document",
-      """
-        new.id = old.id and new.kind = old.kind and new.title = old.title
-          and new.title_key = old.title_key and new.place = old.place
-          and new.added_by = old.added_by
-          and old.kind = 'census' and new.census_id = old.census_id
-        """,
-    ),
+    enforced.document_is_final_but_for_a_census_date,
     db_rules.drop("document_is_final"),
-    db_rules.on_update(
-      "census_keeps_its_id_and_name",
-      "census",
-      "new.id = old.id and new.name = old.name and new.name_key = old.name_key",
-    ),
+    enforced.census_keeps_its_id_and_name,
     db_rules.drop("census_is_final_but_for_its_ages"),
 
     // Earlier keys also kept each apostrophe's shape. These find a row with either kind of old key.
@@ -363,6 +286,6 @@ pub Migrations is db.Schema {
         update individual set name_key = {person_key} where octet_length(name_key) > length(name_key)
         """,
     ).block_rollback(),
-    db_rules.on_update("mention_is_final_once_rekeyed", "mention", "false"),
+    enforced.mention_is_final_once_rekeyed,
   ]
 }

@@ -2,6 +2,7 @@
 import keys
 import sql
 import server/scenarios
+import server/test_db
 import ./plain
 import ./scenes { census, individual, mention, page, register, researcher, test_keys, with_server }
 
@@ -14,12 +15,41 @@ fn objection(statements: [sql.Statement]) -> Text? {
   none
 }
 
+// Whether the database refuses a transaction, and gives the whole name of this rule or constraint.
 fn breaks(rule: Str, statements: [sql.Statement]) -> Bool {
-  objection(statements) is some(said) and said.contains(rule)
+  objection(statements) is some(said) and cites(said, rule)
 }
+
+const around_a_name = ascii_set(" ()")
+
+fn cites(said: Str, rule: Str) -> Bool { said.split_in(around_a_name).has(rule) }
 
 fn attaching(mention_id: Int, individual_id: Int) -> List<sql.Statement> {
   ["insert into attachment (mention_id, individual_id) values ({mention_id}, {individual_id})"]
+}
+
+// If this fails, bring enforced.stet up to date along with it.
+test "the rules in force are the twelve in enforced.stet" {
+  with_server(() => {
+    in_force = test_db.rows("""
+      select distinct substring(tgname from '^st_rule_(.*)_[0-9]+$') from pg_trigger
+      where not tgisinternal
+      """)
+    expect in_force.map(row => row[0] else panic("each trigger is a rule's")).sorted() == [
+      "census_keeps_its_id_and_name",
+      "document_is_final_but_for_a_census_date",
+      "has_a_birth_year_as_weighed",
+      "latest_ruling_decides",
+      "mention_is_final_once_rekeyed",
+      "merge_leaves_no_mention",
+      "merge_loses_no_mention",
+      "moves_only_by_merge",
+      "never_after_burial",
+      "once_in_each_census",
+      "ruling_is_final",
+      "ruling_stays_with_its_mention",
+    ]
+  })
 }
 
 test "the database refuses an impossible person" {
@@ -36,7 +66,7 @@ test "the database refuses an impossible person" {
       attaching(mention(rhys, register(rhys, "burial", "1851-03-29")), ann),
     )
     expect breaks(
-      "has_a_birth_year",
+      "has_a_birth_year_as_weighed",
       attaching(mention(rhys, register(rhys, "baptism", "1819-12-31")), ann),
     )
     expect breaks("merge_leaves_no_mention", [
@@ -49,7 +79,7 @@ test "the database refuses an impossible person" {
 
 table rule_against(broken: Str) -> Str {
   "same_census"          => "once_in_each_census"
-  "no_common_birth_year" => "has_a_birth_year"
+  "no_common_birth_year" => "has_a_birth_year_as_weighed"
   else                   => "never_after_burial"
 }
 
@@ -70,9 +100,7 @@ test "the database's rules agree with the plain ones" {
         said = objection(["delete from attachment"] + attaching(a + 1, ann) + attaching(b + 1, ann))
         broken = plain.broken_rules([first, second])
         expect (said is none) == broken.is_empty()
-        if said is some(words) {
-          expect broken.any(rule => words.contains(rule_against(rule)))
-        }
+        if said is some(words) { expect broken.any(rule => cites(words, rule_against(rule))) }
       }
     }
   })
@@ -96,7 +124,7 @@ test "the database's rule about birth years agrees with the plain one on weighed
           expect if fits[tried] {
             objection(["delete from attachment"] + pair) is none
           } else {
-            breaks("has_a_birth_year", ["delete from attachment"] + pair)
+            breaks("has_a_birth_year_as_weighed", ["delete from attachment"] + pair)
           }
         }
       }
@@ -124,9 +152,9 @@ test "the database refuses settings, a ruling or a lift that would leave someone
     _ = individual(rhys, [counted, buried])
 
     deciding: sql.Statement = "update latest_ruling set ruling_id = (select max(id) from ruling)"
-    expect breaks("has_a_birth_year", ["update census set rounded_down = false"])
-    expect breaks("has_a_birth_year", adding_entry(buried, 65, 65) + [deciding])
-    expect breaks("has_a_birth_year", adding_entry(buried, none, none) + [deciding])
+    expect breaks("has_a_birth_year_as_weighed", ["update census set rounded_down = false"])
+    expect breaks("has_a_birth_year_as_weighed", adding_entry(buried, 65, 65) + [deciding])
+    expect breaks("has_a_birth_year_as_weighed", adding_entry(buried, none, none) + [deciding])
     expect objection(adding_entry(buried, 64, 64) + [deciding]) is none
   })
 }
@@ -187,8 +215,10 @@ test "the database refuses to change a transcription" {
     rhys = researcher()
     _ = census(rhys, "1851-03-30")
     _ = mention(rhys, register(rhys, "burial", "1860-05-01"), 40)
-    expect breaks("mention_is_final", ["update mention set age = 41"])
-    expect breaks("document_is_final", ["update document set date = '1861-05-01'"])
+    expect breaks("mention_is_final_once_rekeyed", ["update mention set age = 41"])
+    expect breaks("document_is_final_but_for_a_census_date", [
+      "update document set date = '1861-05-01'",
+    ])
     expect breaks("census_keeps_its_id_and_name", ["update census set name = 'Another'"])
     expect breaks("census_keeps_its_id_and_name", ["update census set name_key = 'another'"])
     expect breaks("census_keeps_its_id_and_name", ["update census set id = 9"])
@@ -212,7 +242,9 @@ test "the database changes a page only by its census's date" {
       "update document set census_id = 2, date = '1861-04-07'",
     ]
 
-    for statement in edits { expect breaks("document_is_final", [statement]) }
+    for statement in edits {
+      expect breaks("document_is_final_but_for_a_census_date", [statement])
+    }
 
     expect objection(["update census set date = '1851-03-31' where id = 1"]) is none
     expect rhys.get("/documents/{folio}").text_at("date") == "1851-03-31"
@@ -226,7 +258,7 @@ test "the database refuses a census's date that would make someone impossible" {
     _ = individual(rhys, [counted, mention(rhys, register(rhys, "burial", "1851-06-01"), 30)])
 
     expect breaks("never_after_burial", ["update census set date = '1851-06-02'"])
-    expect breaks("has_a_birth_year", ["update census set date = '1849-12-31'"])
+    expect breaks("has_a_birth_year_as_weighed", ["update census set date = '1849-12-31'"])
     expect objection(["update census set date = '1851-06-01'"]) is none
     expect objection(["update census set date = '1850-01-01'"]) is none
   })
