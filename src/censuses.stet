@@ -10,9 +10,9 @@ import server/row_ids { Id }
 import server/verbs { Verbs }
 import ./access { Censuses, Researcher }
 import ./contradictions { CensusChange }
-import ./database { current_name_key }
 import ./fields { Name, Paging, RecordDate }
 import ./mentions
+import ./old_keys
 import ./sightings { CensusAges }
 
 pub fn add_routes(edit router: http.Router<Text>) {
@@ -33,16 +33,12 @@ data NewCensus is Json { name: Name, date: RecordDate }
 
 fn add_census(researcher: Researcher, edit tx: Tx, new: NewCensus) -> Created<Census> {
   key = fields.unique_key(new.name)
-
-  // The unique key doesn't see a twin that an earlier version saved with other spacing or
-  // apostrophes.
+  twins = old_keys.twins_of(key, "select name_key as saved_key from {access.censuses()} c")
   Created(
     tx.execute_one<Census>("""
       insert into {access.censuses_to_change(researcher)} (name, name_key, date)
       select {new.name}, {key}, {new.date}::date
-      where not exists (
-        select 1 from {access.censuses()} twin
-        where name_key <> {current_name_key} and {current_name_key} = {key})
+      where not exists (select 1 from {twins} twin)
       on conflict (name_key) do nothing returning *
       """)
       else fail error.conflict("A census already has that name.", code: "name_taken")

@@ -5,24 +5,11 @@ import server/db
 import server/db_rules
 import server/idempotency_sql
 import ./enforced
+import ./old_keys { plain_apostrophes, white_space }
 
-// A pattern for a run of Unicode's white space. What `\s` matches depends on the database's locale.
-// Migrations have this and the next four in them, so they can't be edited.
-const white_space: Sql = """
-  '[' || chr(9) || '-' || chr(13) || ' ' || chr(133) || chr(160) || chr(5760) || chr(8192) || '-'
-    || chr(8202) || chr(8232) || chr(8233) || chr(8239) || chr(8287) || chr(12288) || ']+'
-  """
-
-// The arguments of `translate` that make each apostrophe the plain one.
-const plain_apostrophes: Sql = "chr(8216) || chr(8217) || chr(700), repeat(chr(39), 3)"
-
-// A row's `fields.unique_key`. What's stored differs if an earlier version saved it with other
-// spacing or apostrophes.
-pub const current_name_key: Sql =
-  "translate(regexp_replace(name_key, {white_space}, ' ', 'g'), {plain_apostrophes})"
-
-pub const current_title_key: Sql =
-  "translate(regexp_replace(title_key, {white_space}, ' ', 'g'), {plain_apostrophes})"
+// What `fields.unique_key` makes of a row's saved key.
+const current_name_key: Sql = old_keys.brought_up_to_date("name_key")
+const current_title_key: Sql = old_keys.brought_up_to_date("title_key")
 
 // A row's `fields.person_key`, made from its name and its earlier key, since SQL can't fold case.
 // - That key has an iota (953) for the accent 837 too, so each is put back as the name has it.
@@ -165,8 +152,7 @@ pub Migrations is db.Schema {
     ),
     db_rules.drop("has_a_birth_year"),
 
-    // The first release's keys kept the space between words. They stay as they are, since some may
-    // be twins, and these indexes find them by `fields.unique_key`. No new row is in either index.
+    // These two indexes were for old keys that kept their spacing. A later release replaced them.
     db.step(
       "index_oddly_spaced_censuses",
       """
@@ -252,7 +238,7 @@ pub Migrations is db.Schema {
     enforced.census_keeps_its_id_and_name,
     db_rules.drop("census_is_final_but_for_its_ages"),
 
-    // Earlier keys also kept each apostrophe's shape. These find a row with either kind of old key.
+    // `old_keys.twins_of` searches these two indexes. No new row is in either.
     db.step(
       "index_censuses_with_old_keys",
       """

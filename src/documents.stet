@@ -9,8 +9,8 @@ import server/row_ids { Id }
 import server/verbs { Verbs }
 import ./access { Documents, Transcriber, Withdrawer }
 import ./censuses { Census }
-import ./database { current_title_key }
 import ./fields { Name, Paging, RecordDate }
+import ./old_keys
 import ./sightings { Occasion }
 
 pub fn add_routes(edit router: http.Router<Text>) {
@@ -73,17 +73,13 @@ fn add_document(caller: Transcriber, edit tx: Tx, new: NewDocument) -> Created<D
   }
 
   key = fields.unique_key(title)
-
-  // The unique key doesn't see a twin that an earlier version saved with other spacing or
-  // apostrophes.
+  twins = old_keys.twins_of(key, "select title_key as saved_key from {access.documents()} d")
   Created(
     tx.execute_one<Document>("""
       insert into {access.own_documents(caller)}
         (kind, title, title_key, place, date, census_id, added_by)
       select {kind}, {title}, {key}, {place}, {date}::date, {census_id}, {caller.account_id}
-      where not exists (
-        select 1 from {access.documents()} twin
-        where title_key <> {current_title_key} and {current_title_key} = {key})
+      where not exists (select 1 from {twins} twin)
       on conflict (title_key) do nothing returning *
       """)
       else fail error.conflict("A document already has that title.", code: "title_taken")
