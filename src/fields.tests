@@ -2,12 +2,9 @@
 import keys
 import sql
 import tasks
-import server/db { Schema }
 import server/scenarios { Reply }
 import server/test_db
-import ./database
-import ./main
-import ./upgrades
+import ./releases { upgrade, with_old_study }
 import ./scenes {
   admin, census_body, created, is_conflict, mention, missed, propose, register, register_body,
   searched, suggested, test_keys, with_server,
@@ -157,13 +154,12 @@ const one_baptism: Sql = """
 // Runs a scene in a study that has an individual and an unattached mention of each name, with the
 // ids from 1 up. If `are_old`, the version before this rule saved them.
 fn with_people(names: [Text], are_old: Bool, scene: fn()) {
-  steps = database.Migrations.steps[..upgrades.before_apostrophes]
-  test_db.run(main.main, steps, autostart: false, inserts: [one_baptism], () => {
+  with_old_study(:corrected_dates, [one_baptism], () => {
     if are_old {
       save_with_old_keys(names)
-      upgrades.upgrade()
+      upgrade()
     } else {
-      upgrades.upgrade()
+      upgrade()
       for name in names {
         _ = (mention(admin(), 1, 0, name), created(propose(admin(), [], name)))
       }

@@ -1,29 +1,13 @@
 // These start the server on a study that an earlier version saved.
 import keys
 import sql
-import server/db { Schema }
-import server/scenarios { anonymous, kill, start, start_command, wait_for }
+import server/scenarios { kill, start_command }
 import server/test_db
-import ./main
+import ./releases { Release, upgrade, with_old_study }
 import ./scenes { admin, census_body, is_conflict, range_in, test_keys, with_token }
-import ./database
 
 with scenarios
 with Keys, keys.KeyChecks = test_keys()
-
-// How many migrations the first release had.
-const first_release = 17
-
-fn with_old_study(saved: [Sql], scene: fn()) {
-  steps = database.Migrations.steps[..first_release]
-  test_db.run(main.main, steps, autostart: false, inserts: saved, scene)
-}
-
-// The server doesn't listen until its migrations have run.
-pub fn upgrade() {
-  start([])
-  wait_for(1m, () => anonymous().get("/healthz").end is :status(200))
-}
 
 fn refusal_to_start() -> Text {
   server = start_command("")
@@ -49,7 +33,7 @@ const life_of_301_years: Sql = """
   """
 
 test "a study with too long a life is left as it is, until a researcher puts it right" {
-  with_old_study([baptism_and_burials, life_of_301_years], () => {
+  with_old_study(:first, [baptism_and_burials, life_of_301_years], () => {
     before = test_db.read_rows()
     expect refusal_to_start().contains("7001")
     expect test_db.read_rows() == before
@@ -75,7 +59,7 @@ const crowd: Sql = """
   """
 
 test "a refusal to start gives the first fifty who are ruled out, and nobody else" {
-  with_old_study([baptism_and_burials, crowd], () => {
+  with_old_study(:first, [baptism_and_burials, crowd], () => {
     expect refusal_to_start().contains("{List.filled_by(50, at => 2 * at + 1)}")
 
     scenes.execute(["delete from attachment where mention_id > 1000 and mention_id % 2 = 1"])
@@ -96,7 +80,7 @@ const twin_censuses: Sql = """
   """
 
 test "saved twins both stay, and each saved name is taken however it's spaced" {
-  with_old_study([twin_censuses], () => {
+  with_old_study(:first, [twin_censuses], () => {
     upgrade()
     expect scenes.names(admin().get("/censuses")) == ["East 1851", "East  1851", "West  1861"]
     expect is_conflict(
@@ -115,9 +99,6 @@ test "saved twins both stay, and each saved name is taken however it's spaced" {
   })
 }
 
-// How many migrations there were while an apostrophe's shape counted.
-pub const before_apostrophes = 36
-
 const twin_apostrophes: Sql = """
   insert into census (name, name_key, date) values
     ('St John''s 1851', 'st john''s 1851', '1851-03-30'),
@@ -133,8 +114,7 @@ const twin_apostrophes: Sql = """
   """
 
 test "saved twins that differ in an apostrophe both stay, with whoever is in both" {
-  steps = database.Migrations.steps[..before_apostrophes]
-  test_db.run(main.main, steps, autostart: false, inserts: [twin_apostrophes], () => {
+  with_old_study(:corrected_dates, [twin_apostrophes], () => {
     upgrade()
     expect scenes.names(admin().get("/censuses"))
       == ["St John's 1851", "St John’s 1851", "St Anne’s 1861"]
@@ -147,8 +127,7 @@ test "saved twins that differ in an apostrophe both stay, with whoever is in bot
 }
 
 test "a search finds a saved name however it's typed, and shows it as it was" {
-  steps = database.Migrations.steps[..before_apostrophes]
-  test_db.run(main.main, steps, autostart: false, inserts: [twin_apostrophes], () => {
+  with_old_study(:corrected_dates, [twin_apostrophes], () => {
     upgrade()
     expect scenes.searched("zoe o'neil") == ["Zoë O’Neil"]
   })
@@ -162,7 +141,7 @@ const two_admins_tokens: Sql = """
   """
 
 test "a token that account 1 was given stops working, and no other does" {
-  with_old_study([twin_censuses, two_admins_tokens], () => {
+  with_old_study(:first, [twin_censuses, two_admins_tokens], () => {
     upgrade()
     expect with_token("spare", "a spare token").get("/censuses").status() == 401
     for by in [admin(), with_token("ada", "a second token")] {
@@ -172,9 +151,6 @@ test "a token that account 1 was given stops working, and no other does" {
 }
 
 // ## Weighed ages
-
-// How many migrations there were before an age could be weighed.
-const before_weighing = 22
 
 // Individual 1 has a mention aged 20 and a baptism, and the rest are unattached.
 const rounded_census: Sql = """
@@ -191,8 +167,7 @@ const rounded_census: Sql = """
   """
 
 test "a study from before ages were weighed opens with every birth range as it was" {
-  steps = database.Migrations.steps[..each(first_release, before_weighing)]
-  test_db.run(main.main, steps, autostart: false, inserts: [rounded_census], () => {
+  with_old_study(each(Release.first, :longest_life), [rounded_census], () => {
     upgrade()
     expect [1, 2, 3, 4].map(id => range_in(admin().get("/mentions/{id}")))
       == [(1820, 1821), (1694, 1820), (1822, 1829), (1816, 1817)]
@@ -203,7 +178,7 @@ test "a study from before ages were weighed opens with every birth range as it w
 
 // They break the rule that the old refusal to start looks for, but that rule is gone.
 test "someone who relies on a weighed age isn't blamed when a later upgrade fails" {
-  with_old_study([rounded_census], () => {
+  with_old_study(:first, [rounded_census], () => {
     upgrade()
     expect scenes.set_ages(admin(), 1, 0, true).status() == 200
     expect scenes.attach(admin(), 1, 4).status() == 200
@@ -217,12 +192,8 @@ test "someone who relies on a weighed age isn't blamed when a later upgrade fail
 
 // ## Corrected dates
 
-// How many migrations there were before a census's date could be corrected.
-const before_correcting = 31
-
 test "a census that an earlier version saved can be corrected, along with its pages" {
-  steps = database.Migrations.steps[..each(first_release, before_correcting)]
-  test_db.run(main.main, steps, autostart: false, inserts: [rounded_census], () => {
+  with_old_study(each(Release.first, :weighed_ages), [rounded_census], () => {
     upgrade()
     expect scenes.set_date(admin(), 1, "1840-06-06").status() == 200
     expect [1, 2, 3, 4].map(id => range_in(admin().get("/mentions/{id}")))
