@@ -11,7 +11,7 @@ pub data Criteria {
   births: BirthRange,
 }
 
-// The search in suggestions.stet has these same five conditions, in SQL.
+// The search in candidates.stet has these same five conditions, in SQL.
 pub spec fn Criteria.admits(self, other: Sighting) -> Bool {
   is_in_new_census = if other.occasion is :census(id) { not @census_ids.has(id) }
   is_not_after_burial = if @buried_on is some(buried_on) { other.date <= buried_on }

@@ -10,6 +10,7 @@ import server/row_ids { Id }
 import server/verbs { Verbs }
 import ./access { Individuals, Researcher }
 import ./attachments
+import ./candidates { Subject }
 import ./fields { Name, Paging }
 import ./mentions { Mention }
 import ./near_misses { Reach }
@@ -112,7 +113,7 @@ fn show_individual(
   evidence = attachments.evidence_for(edit tx, id)
   page = PersonPage {
     person: format.Flat(Person(stored.individual, evidence)),
-    suggestions: suggestions.for_person(edit tx, stored.name_key, evidence, paging.page()),
+    suggestions: suggestions.for_person(edit tx, Subject(stored.name_key, evidence), paging.page()),
   }
 
   http.json(200, json.encode(page))
@@ -134,7 +135,12 @@ fn list_near_misses(
   }
 
   evidence = attachments.evidence_for(edit tx, id)
-  page = near_misses.for_person(edit tx, stored.name_key, evidence, nearness.within, paging.page())
+  page = near_misses.for_person(
+    edit tx,
+    Subject(stored.name_key, evidence),
+    nearness.within,
+    paging.page(),
+  )
   http.json(200, json.encode(page))
 }
 
