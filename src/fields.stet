@@ -1,4 +1,5 @@
 // The values that several routes read from a request, with their limits.
+import sql
 import time { Date }
 import unicode
 import server/owned
@@ -27,6 +28,12 @@ pub fn person_key(name: Str) -> Text {
   }
 
   with_plain_apostrophes(unicode.name_key(bare)).replace("ı", "i")
+}
+
+// Keeps the mentions or individuals whose name has `part` in it, or all of them if it's none.
+pub fn search_by_name<T: sql.Named>(take rows: sql.Rows<T>, part: Name?) -> sql.Rows<T> {
+  typed = part else return rows
+  rows.where("strpos(name_key, {person_key(typed)}) > 0")
 }
 
 fn with_plain_apostrophes(text: Str) -> Text {

@@ -51,11 +51,7 @@ fn find(edit tx: Tx, id: Int) -> Individual {
 data Filter is http.Query { name: Name? = none }
 
 fn list_individuals(_: SignedIn<Text>, filter: Filter, paging: Paging) -> Page<Individual> {
-  var rows = access.individuals().where("merged_into is null")
-  if filter.name is some(name) {
-    rows = rows.where("strpos(name_key, {fields.person_key(name)}) > 0")
-  }
-
+  rows = fields.search_by_name(access.individuals().where("merged_into is null"), filter.name)
   db.page<Individual>(rows, "id", paging.page())
 }
 
@@ -95,8 +91,6 @@ fn Individual.with_evidence(self, edit tx: Tx) -> Person {
   Person(self, attachments.evidence_for(edit tx, @id.value))
 }
 
-data PersonPage is Json { person: format.Flat<Person>, suggestions: Page<mentions.View> }
-
 // The paging is for the suggestions.
 fn show_individual(
   _: SignedIn<Text>,
@@ -105,18 +99,7 @@ fn show_individual(
   id: Int,
   paging: Paging,
 ) -> http.Response {
-  stored = find_stored(edit tx, id)
-  if stored.merged_into is some(survivor) {
-    return http.redirect_with_query("/individuals/{survivor}", request, 308)
-  }
-
-  evidence = attachments.evidence_for(edit tx, id)
-  page = PersonPage {
-    person: format.Flat(Person(stored.individual, evidence)),
-    suggestions: suggestions.for_person(edit tx, Subject(stored.name_key, evidence), paging.page()),
-  }
-
-  http.json(200, json.encode(page))
+  show_or_redirect(edit tx, request, id, :page, paging)
 }
 
 data Nearness is http.Query { within: Reach = 5 }
@@ -129,19 +112,46 @@ fn list_near_misses(
   nearness: Nearness,
   paging: Paging,
 ) -> http.Response {
+  show_or_redirect(edit tx, request, id, :near_misses(nearness.within), paging)
+}
+
+// What can be read about one person.
+type Topic = page | near_misses(Reach)
+
+fn Topic.path(self, id: Int) -> Href {
+  match self {
+    :page => "/individuals/{id}"
+    :near_misses(_) => "/individuals/{id}/near_misses"
+  }
+}
+
+data PersonPage is Json { person: format.Flat<Person>, suggestions: Page<mentions.View> }
+
+// A request about someone who was merged is sent on to the survivor.
+fn show_or_redirect(
+  edit tx: Tx,
+  request: http.Request,
+  id: Int,
+  topic: Topic,
+  paging: Paging,
+) -> http.Response {
   stored = find_stored(edit tx, id)
   if stored.merged_into is some(survivor) {
-    return http.redirect_with_query("/individuals/{survivor}/near_misses", request, 308)
+    return http.redirect_with_query(topic.path(survivor), request, 308)
   }
 
   evidence = attachments.evidence_for(edit tx, id)
-  page = near_misses.for_person(
-    edit tx,
-    Subject(stored.name_key, evidence),
-    nearness.within,
-    paging.page(),
-  )
-  http.json(200, json.encode(page))
+  subject = Subject(stored.name_key, evidence)
+  body = match topic {
+    :page => json.encode(PersonPage {
+      person: format.Flat(Person(stored.individual, evidence)),
+      suggestions: suggestions.for_person(edit tx, subject, paging.page()),
+    })
+    :near_misses(reach) =>
+      json.encode(near_misses.for_person(edit tx, subject, reach, paging.page()))
+  }
+
+  http.json(200, body)
 }
 
 // ## Grouping

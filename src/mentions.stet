@@ -218,11 +218,7 @@ fn list_mentions(_: SignedIn<Text>, filter: Filter, paging: Paging) -> Page<View
   }
 
   if filter.document_id is some(document_id) { rows = rows.where("id = {document_id}") }
-  if filter.name is some(name) {
-    rows = rows.where("strpos(name_key, {fields.person_key(name)}) > 0")
-  }
-
-  page = db.page<Mention>(rows, "mention_id", paging.page())
+  page = db.page<Mention>(fields.search_by_name(rows, filter.name), "mention_id", paging.page())
   Page { items: page.items.map(mention => mention.view()), next: page.next }
 }
 
