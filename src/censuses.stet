@@ -90,18 +90,18 @@ fn correct_date(researcher: Researcher, edit tx: Tx, id: Int, correction: Correc
 
 // Fails with 409 if a change to a census has ruled out anyone who's in it.
 fn check_everyone_fits(edit tx: Tx, census_id: Int, change: CensusChange) {
-  stranded = ruled_out(edit tx, census_id)
-  first = stranded.first() else return
-  fail contradictions.refusal_of_change(change, first.total, stranded.map(one => one.individual_id))
+  people = ruled_out(edit tx, census_id)
+  first = people.first() else return
+  fail contradictions.refusal_of_change(change, first.total, people.map(one => one.individual_id))
 }
 
-data Stranded is Row { individual_id: Int, total: Int }
+data RuledOut is Row { individual_id: Int, total: Int }
 
 // Returns the first few of the people in a census who have no birth year or are alive after their
 // burial, and how many there are. The database does the search, since a census may have too many to
 // load.
-fn ruled_out(edit tx: Tx, census_id: Int) -> List<Stranded> {
-  tx.all<Stranded>("""
+fn ruled_out(edit tx: Tx, census_id: Int) -> List<RuledOut> {
+  tx.all<RuledOut>("""
     select individual_id, count(*) over () as total
     from {mentions.with_births(mentions.with_documents())} m
     where individual_id in (

@@ -200,15 +200,9 @@ pub fn judge(group: [Sighting]) -> Verdict {
   claim (result is :fits(_)) == could_be_one_person(group)
   claim if result is :fits(grouping) { grouping.members == group }
 
-  // A refusal names at least one pair, and only pairs that really can't be one person.
-  claim if result is :clashes(clashes) {
-    not clashes.is_empty() and every clash in clashes {
-      clash.first < clash.second < group.size
-        and not could_be_one_person([group[clash.first], group[clash.second]])
-    }
-  }
-
-  // It leaves no pair out and repeats none, so its size is how many there are.
+  // A refusal names at least one pair. It has each pair that can't be one person, once, and no
+  // other, so its size is how many there are.
+  claim if result is :clashes(clashes) { not clashes.is_empty() }
   claim if result is :clashes(clashes) { are_the_clashes_of(clashes, group) }
   claim if result is :clashes(clashes) { clashes.size == clash_count(group) }
 

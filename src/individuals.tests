@@ -1,6 +1,6 @@
 import keys
 import tasks
-import server/scenarios { Reply, TestClient }
+import server/scenarios
 import server/test_db
 import ./scenes {
   attach, census, detach, ids, individual, is_conflict, mention, merge, page, propose, range_in,

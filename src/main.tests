@@ -139,8 +139,8 @@ fn Model.correct(edit self, pick: Int, night: Night) -> Answer {
 }
 
 fn Model.change_census(edit self, take after: Model) -> Answer {
-  stranded = @people.filter(person => not is_possible(after.evidence(person)))
-  if not stranded.is_empty() { return :would_contradict(stranded.sorted()) }
+  ruled_out = @people.filter(person => not is_possible(after.evidence(person)))
+  if not ruled_out.is_empty() { return :would_contradict(ruled_out.sorted()) }
   self = after
   :status(200)
 }

@@ -1,8 +1,8 @@
 import keys
 import server/scenarios
 import ./scenes {
-  attach, census, detach, individual, mention, merge, missed, page, register, researcher, rule,
-  set_ages, suggested, test_keys, volunteer, with_server,
+  census, detach, individual, mention, merge, missed, page, register, researcher, rule, set_ages,
+  suggested, test_keys, volunteer, with_server,
 }
 
 with scenarios
