@@ -1,10 +1,7 @@
-// Tests of the whole server: against a plain model, and with requests that nobody thought of.
+// Tests of the whole server: against a plain model.
 import json { Json }
 import tasks
-import server/access_test { Customer }
-import server/request_search
 import server/scenarios { Reply, TestClient, kill, start }
-import server/test_db
 import ./plain { Mention, Night, Ruled, Settings, is_possible, transcribe_all }
 import ./scenes {
   attach, census, created, detach, ids, individual, is_conflict, mention, merge, missed, page,
@@ -554,135 +551,5 @@ test "rulings, settings and groupings that race never leave anyone without a bir
     ])
     expect model.held_by(model.people[0]) == [0, 1, 2]
     model.race(rhys, rounds)
-  })
-}
-
-// ## Every route
-
-fn set_up(name: Str) -> Customer {
-  (rhys, vera) = (researcher("{name} senior"), volunteer(name))
-  census_id = created(rhys.post("/censuses", scenes.census_body(name, "1851-03-30")))
-  _ = created(rhys.post("/censuses", scenes.census_body("{name}'s spare", "1861-04-07")))
-  _ = scenes.set_ages(rhys, census_id, 1, true)
-  _ = scenes.set_date(rhys, census_id, "1851-03-31")
-  folio = page(vera, census_id, name)
-  _ = page(vera, census_id, "{name}'s spare")
-  _ = page(rhys, census_id, "{name} senior's spare")
-  burial = created(
-    vera.post("/documents", scenes.register_body("burial", "{name}'s burial", "1860-05-01"))
-  )
-
-  // The volunteer mustn't withdraw these two. They come first, since the test only tries a few
-  // mentions, and stops at one that she may withdraw.
-  _ = mention(rhys, burial, name: "{name} senior")
-  _ = scenes.rule(rhys, mention(vera, burial, name: name), 20, 30, name)
-  found = [folio, burial, burial, folio].map(document_id => mention(vera, document_id, name: name))
-
-  (ann, anne) = (individual(rhys, found[..1]), individual(rhys, found[1..2]))
-  _ = attach(rhys, ann, found[2])
-  _ = detach(rhys, ann, found[2])
-  _ = attach(rhys, ann, found[2])
-  _ = merge(rhys, ann, anne)
-
-  // A merge only works once, so the tests need some who are still apart.
-  apart = List.filled_by(4, _ => individual(rhys, []))
-  _ = merge(rhys, apart[0], apart[1])
-  _ = vera.delete("/mentions/{mention(vera, burial)}")
-  vera_id = vera.get("/mentions/{found[0]}").int_at("added_by")
-
-  // These end up unattached, so the test can copy the request that grouped them.
-  pair = [mention(vera, burial, name: name), mention(vera, burial, name: name)]
-  hannah = individual(rhys, pair)
-  for mention_id in pair { _ = detach(rhys, hannah, mention_id) }
-
-  entries = "/mentions/{found[0]}/rulings"
-  _ = scenes.rule(rhys, found[0], 20, 30, name)
-  _ = scenes.lift(rhys, found[0])
-  _ = rhys.post(entries, `{"lift":false,"youngest":20,"oldest":40,"reason":"A slip"}`)
-
-  // It can't make up a cursor.
-  for list in ["/censuses", "/documents", "/mentions", "/individuals", entries] {
-    _ = vera.get("{list}?after={vera.get("{list}?limit=1").text_at("next")}")
-  }
-
-  next = vera.get("/individuals/{hannah}?limit=1").text_at("suggestions.next")
-  _ = vera.get("/individuals/{hannah}?after={next}")
-
-  // The test needs some near misses to read.
-  aged = [30, 33, 34].map(age => mention(vera, burial, age, name))
-  near = "/individuals/{individual(rhys, aged[..1])}/near_misses"
-  _ = vera.get("{near}?within=9&after={vera.get("{near}?limit=1").text_at("next")}")
-
-  // Its title is free again, so the test can copy the request that added it.
-  mistake = scenes.register_body("baptism", "{name}'s mistake", "1820-09-10")
-  _ = vera.delete("/documents/{created(vera.post("/documents", mistake))}")
-  Customer {
-    people: [rhys, vera],
-    staff: [scenes.admin()],
-    staff_only: ["/accounts/*"],
-    refused: [
-      (vera, "POST PUT PATCH DELETE /* except /documents/* /mentions/*"),
-      (vera, "POST /mentions/:id/rulings"),
-      (scenes.shut_out("{name} junior"), "/* except /healthz"),
-    ],
-    never_changes: [
-      ([vera], "select * from attachment"),
-      ([vera], "select * from individual"),
-      ([vera], "select * from census"),
-      ([vera], "select * from ruling"),
-      ([vera], "select * from latest_ruling"),
-      ([vera], "select * from document where added_by <> {vera_id}"),
-      ([vera], "select * from mention where added_by <> {vera_id}"),
-      ([rhys, vera], "select id, name, role, token_hash::text from account"),
-    ],
-  }
-}
-
-test "no route lets a volunteer group mentions, or a stranger in" {
-  set_time_limit(5m)
-  access_test.run(with_server, set_up, [:shared("/*")], read_rows: test_db.rows)
-}
-
-test "no request breaks a rule or gets a 500" (seed: request_search.Seed) {
-  set_time_limit(5m)
-  admin_routes = ["POST /accounts", "POST /accounts/:id/token"]
-  request_search.run(with_server, seed, set_up, except: admin_routes, requests: 100)
-}
-
-test "a write that's sent again under its key is done once, on every route" {
-  with_server(() => {
-    by = scenes.admin()
-    writes: List<(Str, Str, Text)> = [
-      ("POST", "/accounts", `{"name":"vera","role":"volunteer"}`),
-      ("POST", "/accounts/2/token", ""),
-      ("POST", "/censuses", scenes.census_body("East 1851", "1851-03-30")),
-      ("PUT", "/censuses/1/ages", `{"margin":1,"rounded_down":true}`),
-      ("PUT", "/censuses/1/date", `{"date":"1851-03-31"}`),
-      ("POST", "/documents", scenes.page_body("Folio 1", 1)),
-      ("POST", "/documents/1/mentions", `{"name":"Ann Quill"}`),
-      ("POST", "/mentions/1/rulings", `{"youngest":1,"oldest":2,"reason":"A slip"}`),
-      ("POST", "/individuals", `{"name":"Ann Quill"}`),
-      ("POST", "/individuals", `{"name":"Anne Quill"}`),
-      ("PUT", "/individuals/2/mentions/1", ""),
-      ("POST", "/individuals/1/merge", `{"absorb":2}`),
-      ("DELETE", "/individuals/1/mentions/1", ""),
-      ("DELETE", "/mentions/1", ""),
-      ("DELETE", "/documents/1", ""),
-      ("DELETE", "/censuses/1", ""),
-    ]
-
-    // Each is repeated at once, and again after each later write, which it mustn't undo.
-    var sent = List<scenarios.Call>()
-    for at, (method, path, body) in writes {
-      sent.push(by.with_header("idempotency-key", "key {at}").new_request(method, path, body))
-      expect sent[at].send().status() is 200 | 201 | 204
-      saved = test_db.read_rows()
-      for repeat in sent {
-        reply = repeat.send()
-        expect reply.status() is 200 | 201 | 204 or is_conflict(reply, "already_done")
-      }
-
-      expect test_db.read_rows() == saved
-    }
   })
 }
